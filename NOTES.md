@@ -1,0 +1,25 @@
+# Notes
+
+## Open questions
+SPEC.md leaves these open. Each has the answer that the program uses today.
+- **What ends a spell of continuous driving?** Only a full meal break. A shorter wait or a walk
+  isn't driving, but doesn't restart the count. This is "the driving limit": a duty's total driving
+  is limited only by its span.
+- **What are the limits on meals?** The shortest break that counts as one, and the longest that a
+  driver may be at work without one. A short duty needs no meal, and a long one may have several.
+- **Where are meals taken?** At the relief stop where the driver takes the next tram, after walking
+  there. If they have to be taken in the depot's mess room, some breaks will be too short.
+- **What is paid?** Everything from signing on to signing off, less one meal of the shortest length
+  if the duty has a meal. The depot may set a minimum for each duty.
+- **Does a standing tram need a driver?** Yes, unless it's in the depot between two workings.
+- **Which roster is better?** The one with less uncovered work, then fewer duties, then less paid
+  time.
+
+## Rules that must always hold
+1. Every minute that a tram runs is on exactly one duty, or is listed once as uncovered.
+2. Drivers take and leave a tram only at a relief stop, when the tram is there.
+3. A driver always has time to walk to the next tram.
+4. Every driver gets a full meal break in time, and walking never counts toward it.
+5. Nobody drives for longer than the limit without a meal, or is on duty for longer than the span.
+6. Every minute of driving, walking and signing on or off is paid.
+7. Swapping pieces never makes the roster worse.
