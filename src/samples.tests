@@ -1,0 +1,47 @@
+// Small depots for the tests, written in a shorthand.
+import ./clock { Time }
+import ./depot { Call, Depot, Terms, Tram, Walk, Working }
+import ./network { Network }
+import ./pieces { Piece }
+
+pub const usual_terms = Terms {
+  max_continuous_driving: 240,
+  min_meal: 40,
+  max_without_meal: 300,
+  max_span: 600,
+  sign_on: 10,
+  sign_off: 5,
+}
+
+// Each tram is written as "05:00 Depot, 05:30 Beach; 05:40 Beach, 06:10 Depot", with a semicolon
+// between workings, and is named by its position. North and South are the relief stops, 5 and 20
+// minutes' walk from the depot.
+pub fn depot_of(trams: [Str], terms: Terms = usual_terms) -> Depot {
+  Depot {
+    name: "Depot",
+    relief_stops: ["North", "South"],
+    walks: [
+      Walk { from: "Depot", to: "North", minutes: 5 },
+      Walk { from: "Depot", to: "South", minutes: 20 },
+    ],
+    terms,
+    trams: List.filled_by(trams.size, at => Tram {
+      name: "{at}",
+      workings: trams[at].split(';').map(working => Working(working.split(',').map(call_of))),
+    }),
+  }
+}
+
+fn call_of(text: Str) -> Call {
+  (time, some(stop)) = text.trim().cut(' ') else panic("a call is a time and a stop")
+  Call { time: Time.read(time) else panic("a call begins with a time"), stop }
+}
+
+// Writes a piece as "0: 05:00 Depot, 06:10 North", beginning with its tram.
+pub fn piece_text(network: Network, piece: Piece) -> Text {
+  ends = [piece.start, piece.end].map(point => {
+    "{Time { minutes: point.time }} {network.stops.name(point.stop)}"
+  })
+
+  "{piece.tram}: {ends.join(", ")}"
+}
