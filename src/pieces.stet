@@ -17,3 +17,7 @@ pub fn Piece.runs_into(self, next: Piece) -> Bool { @tram == next.tram and @end 
 pub spec fn times_covered(pieces: [Piece], tram: Int, minute: Int) -> Int {
   pieces.count(piece => piece.tram == tram and piece.start.time <= minute < piece.end.time)
 }
+
+pub spec fn driving_minutes(pieces: [Piece]) -> Int {
+  pieces.sum(piece => piece.end.time - piece.start.time)
+}

@@ -45,3 +45,8 @@ pub fn piece_text(network: Network, piece: Piece) -> Text {
 
   "{piece.tram}: {ends.join(", ")}"
 }
+
+// Makes each piece, such as "05:00 Depot, 08:00 North", the only leg of a tram of its own.
+pub fn network_of(pieces: [Str], terms: Terms = usual_terms) -> Network {
+  Network(depot_of(pieces, terms))
+}

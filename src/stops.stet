@@ -53,7 +53,18 @@ pub fn Stops.find(self, name: Str) -> Stop? { @numbers.get(name) }
 pub fn Stops.is_relief(self, stop: Stop) -> Bool { stop < @walks.size }
 
 // Returns the walking time between two relief stops.
-pub fn Stops.walk(self, from: Stop, to: Stop) -> WalkMinutes { @walks[from][to] }
+pub fn Stops.walk(self, from: Stop, to: Stop) -> WalkMinutes {
+  claim result == @walking_time(from, to)
+
+  @walks[from][to]
+}
+
+// The same for claims, which need a value for any two stops.
+pub spec fn Stops.walking_time(self, from: Stop, to: Stop) -> Int {
+  claim 0 <= result <= 2 * last_minute
+
+  if from < @walks.size and to < @walks[from].size { @walks[from][to] } else { 0 }
+}
 
 fn Stops.add(edit self, name: Str) {
   if @numbers.has(name) { return }
