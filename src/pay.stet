@@ -1,0 +1,45 @@
+// How much of a duty is paid.
+import ./legal { has_meal_between, is_meal, keeps_rules, spell_end, spell_start }
+import ./network { Network }
+import ./pieces { Piece }
+
+// A duty is paid from signing on to signing off, less one meal of the shortest length.
+pub fn paid_minutes(network: Network, pieces: [Piece]) -> Int {
+  require pieces.size > 0
+
+  spec last = pieces.size - 1
+  spec on_duty = spell_end(network, pieces, last) - spell_start(network, pieces, 0)
+  spec meal = if has_meal_between(network, pieces, 0, last) { network.terms.min_meal } else { 0 }
+
+  claim result == max(on_duty - meal, network.terms.min_paid)
+
+  // Nobody drives, walks, or signs on or off for nothing.
+  claim if keeps_rules(network, pieces) { result >= minutes_worked(network, pieces, pieces.size) }
+
+  var unpaid = 0
+  for at in 0..pieces.size - 1 {
+    invariant unpaid
+      == if has_meal_between(network, pieces, 0, at) { network.terms.min_meal } else { 0 }
+    invariant if legal.has_time_to_walk(network, pieces) {
+      minutes_worked(network, pieces, at + 1) + unpaid
+        <= spell_end(network, pieces, at) - spell_start(network, pieces, 0)
+    }
+
+    if is_meal(network, pieces[at], pieces[at + 1]) { unpaid = network.terms.min_meal }
+  }
+
+  signs_on = legal.sign_on_time(network, pieces[0])
+  signs_off = legal.sign_off_time(network, pieces[pieces.size - 1])
+  max(signs_off - signs_on - unpaid, network.terms.min_paid)
+}
+
+// The driving, walking and signing on or off that go with a duty's first `count` pieces.
+pub spec fn minutes_worked(network: Network, pieces: [Piece], count: Int) -> Int {
+  require 0 <= count <= pieces.size
+
+  if count == 0 { return 0 }
+  last = count - 1
+  minutes_worked(network, pieces, last)
+    + spell_end(network, pieces, last)
+    - spell_start(network, pieces, last)
+}
