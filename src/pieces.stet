@@ -21,3 +21,12 @@ pub spec fn times_covered(pieces: [Piece], tram: Int, minute: Int) -> Int {
 pub spec fn driving_minutes(pieces: [Piece]) -> Int {
   pieces.sum(piece => piece.end.time - piece.start.time)
 }
+
+// Adds a piece to the end of a list, as part of the last one if it carries straight on from it.
+pub fn push_joined(edit pieces: List<Piece>, piece: Piece) {
+  if pieces.last() is some(last) and last.runs_into(piece) {
+    pieces[pieces.size - 1] = Piece { ..piece, start: last.start }
+  } else {
+    pieces.push(piece)
+  }
+}

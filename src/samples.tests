@@ -46,7 +46,13 @@ pub fn piece_text(network: Network, piece: Piece) -> Text {
   "{piece.tram}: {ends.join(", ")}"
 }
 
-// Makes each piece, such as "05:00 Depot, 08:00 North", the only leg of a tram of its own.
-pub fn network_of(pieces: [Str], terms: Terms = usual_terms) -> Network {
-  Network(depot_of(pieces, terms))
+pub fn network_of(trams: [Str], terms: Terms = usual_terms) -> Network {
+  Network(depot_of(trams, terms))
+}
+
+// A tram that leaves the depot at one hour, passes North on each hour, and runs in at another.
+pub fn hourly(from: Int, until: Int) -> Text {
+  var calls = "{from}:00 Depot"
+  for hour in from + 1..until { calls += ", {hour}:00 North" }
+  "{calls}, {until}:00 Depot"
 }
