@@ -56,3 +56,7 @@ pub fn hourly(from: Int, until: Int) -> Text {
   for hour in from + 1..until { calls += ", {hour}:00 North" }
   "{calls}, {until}:00 Depot"
 }
+
+pub fn duty_text(network: Network, pieces: [Piece]) -> Text {
+  pieces.map(piece => piece_text(network, piece)).join(" + ")
+}

@@ -1,0 +1,36 @@
+// The second stage of planning: joining pieces into duties.
+import ./legal { is_legal }
+import ./network { Network }
+import ./pieces { Piece, push_joined }
+
+// The pieces that are meant for one driver. A draft that's still not legal when planning ends
+// becomes uncovered work.
+pub type Draft = List<Piece>
+
+// Goes through the day, and gives each piece to a driver who can take it, or else to a new one.
+pub fn join(network: Network, pieces: [Piece]) -> List<Draft> {
+  in_order = pieces.sorted_by(piece => piece.start.time)
+  var drafts = List<Draft>()
+  for piece in in_order {
+    if find_taker(network, drafts, piece) is some(taker) {
+      push_joined(edit drafts[taker], piece)
+    } else {
+      drafts.push([piece])
+    }
+  }
+
+  drafts
+}
+
+// Of the drafts that would be legal with the piece added, finds the one with the shortest wait.
+fn find_taker(network: Network, drafts: [Draft], piece: Piece) -> Size? {
+  var taker: Size? = none, shortest_wait: Int = network.terms.max_span
+  for at, draft in drafts {
+    wait = piece.start.time - draft[draft.size - 1].end.time
+    if 0 <= wait < shortest_wait and is_legal(network, draft + [piece]) {
+      (taker, shortest_wait) = (at, wait)
+    }
+  }
+
+  taker
+}
