@@ -1,0 +1,35 @@
+import ./depot { Terms }
+import ./samples { duty_text, hourly, network_of, piece_text, usual_terms }
+
+// Gives a line for each duty, and then one for each uncovered piece.
+fn planned(trams: [Str], terms: Terms = usual_terms) -> List<Text> {
+  network = network_of(trams, terms)
+  roster = plan(network)
+  roster.duties.map(duty => "{duty_text(network, duty.pieces)} pays {duty.paid_minutes}")
+    + roster.uncovered.map(work => "{piece_text(network, work.piece)} is {work.reason.name}")
+}
+
+test "a day with no work has no duties" { expect planned([]).is_empty() }
+
+test "one driver can work a tram in both peaks" {
+  expect planned(["{hourly(7, 10)}; {hourly(13, 16)}"])
+    == ["0: 07:00 Depot, 10:00 Depot + 0: 13:00 Depot, 16:00 Depot pays 515"]
+}
+
+test "work beyond the relief stops is uncovered, and the rest is still driven" {
+  expect planned(["05:00 Beach, 06:00 North, 07:00 North, 08:00 Beach"]) == [
+    "0: 06:00 North, 07:00 North pays 85",
+    "0: 05:00 Beach, 06:00 North is no_relief_stop",
+    "0: 07:00 North, 08:00 Beach is no_relief_stop",
+  ]
+}
+
+test "a leg that's over the driving limit is uncovered" {
+  expect planned(["05:00 Depot, 09:01 North, 10:00 Depot"])
+    == ["0: 09:01 North, 10:00 Depot pays 79", "0: 05:00 Depot, 09:01 North is too_long"]
+}
+
+test "a leg is uncovered if the walks to it and back would break a limit" {
+  expect planned(["05:00 South, 09:00 South"], Terms { ..usual_terms, max_span: 294 })
+    == ["0: 05:00 South, 09:00 South is no_duty_found"]
+}
