@@ -30,3 +30,63 @@ pub fn push_joined(edit pieces: List<Piece>, piece: Piece) {
     pieces.push(piece)
   }
 }
+
+// Divides pieces into the work before a time and the work after it. A piece that spans the time is
+// cut where the next of its legs begins. `legs` are in order of tram and then time.
+fn split(legs: [Piece], pieces: [Piece], time: Int) -> (List<Piece>, List<Piece>) {
+  var before = List<Piece>(), after = List<Piece>()
+  for piece in pieces {
+    if time <= piece.start.time {
+      after.push(piece)
+    } else if next_cut(legs, piece, time) is some(point) {
+      before.push(Piece { ..piece, end: point })
+      after.push(Piece { ..piece, start: point })
+    } else {
+      before.push(piece)
+    }
+  }
+
+  (before, after)
+}
+
+// Finds the first point inside a piece, at or after a time, where it can be cut.
+fn next_cut(legs: [Piece], piece: Piece, time: Int) -> Point? {
+  if time >= piece.end.time { return none }
+  leg = try legs.get(first_leg_from(legs, piece.tram, time))
+  is_inside = leg.tram == piece.tram and piece.start.time < leg.start.time < piece.end.time
+  if is_inside { leg.start } else { none }
+}
+
+// Returns the position of a tram's first leg that starts at or after a time, or where it would be.
+pub fn first_leg_from(legs: [Piece], tram: Size, time: Int) -> Size {
+  legs.partition_point(leg => leg.tram < tram or (leg.tram == tram and leg.start.time < time))
+}
+
+// Has two drivers trade all their work between two times. Depending on the times, that swaps two
+// pieces, gives one away, moves a handover along a tram, or merges two duties.
+pub fn exchange(
+  legs: [Piece],
+  one: [Piece],
+  other: [Piece],
+  from: Int,
+  until: Int,
+) -> (List<Piece>, List<Piece>) {
+  (crossed_one, crossed_other) = exchange_from(legs, one, other, from)
+  exchange_from(legs, crossed_one, crossed_other, until)
+}
+
+fn exchange_from(
+  legs: [Piece],
+  one: [Piece],
+  other: [Piece],
+  time: Int,
+) -> (List<Piece>, List<Piece>) {
+  (one_before, one_after) = split(legs, one, time)
+  (other_before, other_after) = split(legs, other, time)
+  (joined(one_before, other_after), joined(other_before, one_after))
+}
+
+fn joined(take pieces: List<Piece>, more: [Piece]) -> List<Piece> {
+  for piece in more { push_joined(edit pieces, piece) }
+  pieces
+}
