@@ -8,11 +8,14 @@ import ./depot { Depot }
 import ./network { Network }
 import ./printing { report_text }
 import ./roster { plan }
+import ./swapping { Effort, default_rounds }
 
 // Cuts a depot's tram workings into driver duties, and prints their cards.
 data Options {
-  file: cli.FileOrDash,  // the depot's day, in JSON, or - for standard input
-  json: Bool,            // print JSON instead of text
+  file: cli.FileOrDash,           // the depot's day, in JSON, or - for standard input
+  json: Bool,                     // print JSON instead of text
+  rounds: Size = default_rounds,  // rounds of swapping: more may find a better roster
+  seed: Int = 0,                  // another seed tries other swaps
 }
 
 Options is cli.Cli { file as "FILE" }
@@ -28,7 +31,7 @@ fn report_error(exit_code: u8, message: Str) -> u8 {
 fn main() -> u8 {
   options = cli.read<Options>("duties") catch e { return cli.report(e) }
   network = read_network(options.file) catch e { return report_error(2, "{e}") }
-  report = Report(network, plan(network))
+  report = Report(network, plan(network, Effort { rounds: options.rounds, seed: options.seed }))
   output = if options.json { json.pretty(json.encode(report)) + "\n" } else { report_text(report) }
   io.with_stdout(add => add(output)) catch e {
     return report_error(3, "the output is incomplete: {e}")

@@ -5,6 +5,7 @@ import ./legal { has_relief_ends, is_legal, keeps_rules }
 import ./network { Network }
 import ./pay { paid_minutes }
 import ./pieces { Piece }
+import ./swapping { Effort, improve }
 
 // Duties are in order of signing on, and uncovered work is by tram and then by time.
 pub data Roster { duties: List<Duty>, uncovered: List<Uncovered> }
@@ -18,7 +19,7 @@ pub table Reason | explanation: Str {
   no_duty_found  | "no duty was found with time to get to it and back"
 }
 
-pub fn plan(network: Network) -> Roster {
+pub fn plan(network: Network, effort: Effort = Effort {}) -> Roster {
   claim every duty in result.duties { keeps_rules(network, duty.pieces) }
 
   var roster = Roster { duties: [], uncovered: [] }, workable = List<Piece>()
@@ -30,7 +31,8 @@ pub fn plan(network: Network) -> Roster {
     }
   }
 
-  for draft in join(network, cut(network, workable)) { roster.add(network, draft) }
+  drafts = improve(network, join(network, cut(network, workable)), effort)
+  for draft in drafts { roster.add(network, draft) }
   roster.duties.sort_by(duty => legal.sign_on_time(network, duty.pieces[0]))
   roster.uncovered.sort_by(work => (work.piece.tram, work.piece.start.time))
   roster

@@ -18,9 +18,13 @@ expect_text() {
   grep -qF -- "$2" "$1" || { echo "expected '$2' in $1, but got: $(cat "$1")"; exit 1; }
 }
 
-expect_exit 0 "$PROGRAM" "$(dirname "$0")/../demo/brunswick.json"
-expect_text out 'Duty 1:'
-expect_text out ' 0h00 uncovered'
+demo="$(dirname "$0")/../demo/brunswick.json"
+expect_exit 0 "$PROGRAM" "$demo" --rounds 0
+expect_text out '9 duties: 45h20 paid, 38h52 driving, 0h00 uncovered'
+
+expect_exit 0 "$PROGRAM" "$demo"
+expect_text out '7 duties: '
+expect_text out '38h52 driving, 0h00 uncovered'
 
 expect_exit 2 "$PROGRAM" missing
 expect_text err 'no such file or folder'

@@ -1,0 +1,140 @@
+// The last stage of planning: improving the duties by swapping pieces between them. It's simulated
+// annealing, which accepts some swaps that cost a little, and fewer of them as it goes on.
+import random
+import ./joining { Draft }
+import ./legal { is_legal }
+import ./network { Network }
+import ./pay { paid_minutes }
+import ./pieces { Piece, exchange, first_leg_from }
+
+pub const default_rounds = 200
+
+// How long to search. The same effort always gives the same roster.
+pub data Effort { rounds: Size = default_rounds, seed: Int = 0 }
+
+// Costs are compared field by field, in this order. `minutes` is the paid time, plus a charge for
+// each piece so that nobody changes trams to save a minute or two.
+pub data Cost { uncovered: Int = 0, duties: Int = 0, minutes: Int = 0 }
+
+pub Cost is Ordered
+
+const piece_charge = 10
+
+// Each round tries this many swaps for every draft.
+const tries_per_round = 100
+
+// These are in paid minutes, and were tuned on made-up depots of 20 and 60 trams.
+const first_temperature = 60.0
+const last_temperature = 2.0
+const filling_weight = 300.0
+const duty_weight = 1_000.0
+const uncovered_weight = 1_000_000.0
+
+// Returns the cheapest drafts that any round ended with. Some of them may have been emptied.
+pub fn improve(network: Network, take drafts: List<Draft>, effort: Effort) -> List<Draft> {
+  var search = Search(network, drafts, effort.seed)
+  var best = drafts, best_cost = total_cost(network, best)
+  for round in 0..effort.rounds {
+    progress = F64(round + 1) / F64(effort.rounds)
+    temperature = first_temperature * (last_temperature / first_temperature).pow(progress)
+    for _ in 0..tries_per_round {
+      for one in 0..search.drafts.size { search.try_swap(network, one, temperature) }
+    }
+
+    cost = total_cost(network, search.drafts)
+    if cost < best_cost { (best, best_cost) = (search.drafts, cost) }
+  }
+
+  best
+}
+
+pub fn total_cost(network: Network, drafts: [Draft]) -> Cost {
+  costs = drafts.map(draft => cost_of(network, draft))
+  Cost {
+    uncovered: costs.sum(cost => cost.uncovered),
+    duties: costs.sum(cost => cost.duties),
+    minutes: costs.sum(cost => cost.minutes),
+  }
+}
+
+fn cost_of(network: Network, draft: [Piece]) -> Cost {
+  if not is_legal(network, draft) {
+    return Cost { uncovered: draft.sum(piece => piece.minutes()) }
+  }
+
+  Cost { duties: 1, minutes: paid_minutes(network, draft) + piece_charge * draft.size }
+}
+
+// A draft's cost as the one number that steers the search. A half-full duty gets an extra charge,
+// which drains short duties into long ones until the short ones can be dropped.
+fn energy(network: Network, draft: [Piece]) -> F64 {
+  cost = cost_of(network, draft)
+  if cost.duties == 0 { return uncovered_weight * F64(cost.uncovered) }
+  fullness = F64(draft.sum(piece => piece.minutes())) / F64(network.terms.max_span)
+  duty_weight + F64(cost.minutes) + filling_weight * fullness * (1.0 - fullness)
+}
+
+type Search {
+  drafts: List<Draft>,
+  // For each of the network's legs, the draft that has it. It's only used to suggest partners.
+  holders: List<Size?>,
+  rng: random.Rng,
+}
+
+fn Search.new(network: Network, take drafts: List<Draft>, seed: Int) -> Search {
+  var holders = List<Size?>.filled(network.legs.size, none)
+  for at, draft in drafts { mark_holder(edit holders, network.legs, draft, at) }
+  Search { drafts, holders, rng: random.new(seed) }
+}
+
+fn Search.try_swap(edit self, network: Network, one: Size, temperature: F64) {
+  if @drafts[one].is_empty() { return }
+  other = @pick_partner(network, one) else return
+  if other == one { return }
+
+  (time, other_time) = (@pick_time(one, other), @pick_time(one, other))
+  if time == other_time { return }
+
+  (from, until) = (min(time, other_time), max(time, other_time))
+  (new_one, new_other) = exchange(network.legs, @drafts[one], @drafts[other], from, until)
+  before = energy(network, @drafts[one]) + energy(network, @drafts[other])
+  after = energy(network, new_one) + energy(network, new_other)
+  if @rng.float() >= ((before - after) / temperature).exp() { return }
+
+  mark_holder(edit @holders, network.legs, new_one, one)
+  mark_holder(edit @holders, network.legs, new_other, other)
+  @drafts[one] = new_one
+  @drafts[other] = new_other
+}
+
+// Half the time this is any draft, and otherwise one that hands a tram to or from this one.
+fn Search.pick_partner(edit self, network: Network, one: Size) -> Size? {
+  if @rng.chance(0.5) { return @rng.below(@drafts.size) }
+  piece = try @rng.choice(@drafts[one])
+  neighbour = if @rng.chance(0.5) {
+    first_leg_from(network.legs, piece.tram, piece.start.time) - 1
+  } else {
+    first_leg_from(network.legs, piece.tram, piece.end.time)
+  }
+
+  try @holders.get(neighbour)
+}
+
+// Picks an end of one of the two drafts' pieces, or a time inside one.
+fn Search.pick_time(edit self, one: Size, other: Size) -> Int {
+  count = @drafts[one].size
+  at = @rng.below(count + @drafts[other].size)
+  piece = if at < count { @drafts[one][at] } else { @drafts[other][at - count] }
+  match @rng.below(3) {
+    0 => piece.start.time
+    1 => piece.end.time
+    else => @rng.between(piece.start.time, piece.end.time)
+  }
+}
+
+fn mark_holder(edit holders: [Size?], legs: [Piece], draft: [Piece], holder: Size) {
+  for piece in draft {
+    first = first_leg_from(legs, piece.tram, piece.start.time)
+    for at in first..first_leg_from(legs, piece.tram, piece.end.time) { holders[at] = holder }
+  }
+}
