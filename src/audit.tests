@@ -1,0 +1,138 @@
+// Plans generated depots, and audits the cards against what the depot supplied. The audit goes
+// minute by minute and step by step, and calls none of the planner's rules.
+import random
+import ./cards { Card, Report, Step }
+import ./clock { Time }
+import ./depot { Call, Depot, Terms, Tram, Walk, Working }
+import ./network { Network }
+import ./roster { plan }
+import ./swapping { Effort }
+
+const stop_names: List<Text> = ["Depot", "Depot", "North", "North", "South", "Beach"]
+
+// Times are on a coarse grid, give or take a minute, so that ties and near misses are common.
+fn some_minutes(edit rng: random.Rng, low: Int, high: Int) -> Int {
+  rng.between(low / 10, high / 10) * 10 + Int(rng.chance(0.2))
+}
+
+pub fn some_depot(seed: Int, max_trams: Int, max_calls: Int) -> Depot {
+  var rng = random.new(seed), walks = List<Walk>()
+  pairs = [("Depot", "North"), ("South", "Depot"), ("North", "South"), ("Depot", "South")]
+  for (from, to) in pairs[..rng.between(2, 4)] {
+    walks.push(Walk { from, to, minutes: some_minutes(edit rng, 0, 40) })
+  }
+
+  terms = Terms {
+    max_continuous_driving: some_minutes(edit rng, 60, 270),
+    min_meal: some_minutes(edit rng, 10, 50),
+    max_without_meal: some_minutes(edit rng, 90, 300),
+    max_span: some_minutes(edit rng, 120, 700),
+    sign_on: some_minutes(edit rng, 0, 20),
+    sign_off: some_minutes(edit rng, 0, 10),
+    min_paid: some_minutes(edit rng, 0, 300),
+  }
+
+  trams = List.filled_by(rng.between(1, max_trams), at => some_tram(edit rng, "T{at}", max_calls))
+  Depot { name: "Depot", relief_stops: ["North", "South"], walks, terms, trams }
+}
+
+fn some_tram(edit rng: random.Rng, name: Str, max_calls: Int) -> Tram {
+  var workings = List<Working>(), time = 0, stop = stop_names[rng.below(stop_names.size)]
+  for _ in 0..rng.between(0, 3) {
+    if rng.chance(0.7) { time += some_minutes(edit rng, 0, 150) }
+    var calls: List<Call> = [Call { time: Time { minutes: time }, stop }]
+    for _ in 1..rng.between(2, max_calls) {
+      time += some_minutes(edit rng, 0, 90)
+      stop = stop_names[rng.below(stop_names.size)]
+      calls.push(Call { time: Time { minutes: time }, stop })
+    }
+
+    workings.push(calls)
+  }
+
+  Tram { name, workings }
+}
+
+fn needs_driver(depot: Depot, tram: Tram, minute: Int) -> Bool {
+  at = tram.workings.find_last_where(calls => calls[0].time.minutes <= minute) else return false
+  last = tram.workings[at].last() else panic("a working has calls")
+  minute < last.time.minutes or (at + 1 < tram.workings.size and last.stop != depot.name)
+}
+
+fn audit_cover(depot: Depot, report: Report, tram: Tram) {
+  var listings = List.filled(48 * 60, 0)
+  for step in report.cards.flat_map(card => card.steps).filter(step => step.tram == tram.name) {
+    expect step.activity is :drive
+    for minute in step.start.minutes..step.end.minutes { listings[minute] += 1 }
+  }
+
+  for work in report.uncovered.filter(work => work.tram == tram.name) {
+    for minute in work.start.minutes..work.end.minutes { listings[minute] += 1 }
+  }
+
+  for minute, count in listings { expect count == Int(needs_driver(depot, tram, minute)) }
+}
+
+fn walking_minutes(depot: Depot, from: Str, to: Str) -> Int {
+  listed = depot.walks.first_where(walk => walk.from == from and walk.to == to)
+    else depot.walks.first_where(walk => walk.from == to and walk.to == from)
+  listed?.minutes
+    else (walking_minutes(depot, from, depot.name) + walking_minutes(depot, depot.name, to))
+}
+
+fn audit_changes(depot: Depot, step: Step) {
+  tram = depot.trams.first_where(tram => step.tram == tram.name) else panic("no such tram")
+  for call in [Call { time: step.start, stop: step.from }, Call { time: step.end, stop: step.to }] {
+    expect call.stop == depot.name or depot.relief_stops.has(call.stop)
+    expect tram.workings.any(calls => calls.has(call))
+  }
+}
+
+fn audit_card(depot: Depot, card: Card) {
+  terms = depot.terms
+  (first, last) = (card.steps[0], card.steps[card.steps.size - 1])
+  expect first.activity is :sign_on and first.from == depot.name
+  expect last.activity is :sign_off and last.to == depot.name
+
+  var driving = 0, working = 0, all_driving = 0, unpaid = 0
+  for at, step in card.steps {
+    if at > 0 {
+      expect (step.start, step.from) == (card.steps[at - 1].end, card.steps[at - 1].to)
+    }
+
+    if step.activity is not :walk | :drive { expect step.from == step.to }
+    minutes = step.end.minutes - step.start.minutes
+    working += minutes
+    match step.activity {
+      :sign_on => expect minutes == terms.sign_on
+      :sign_off => expect minutes == terms.sign_off
+      :walk => expect minutes == walking_minutes(depot, step.from, step.to)
+      :wait => expect 0 < minutes < terms.min_meal
+      :drive => {
+        audit_changes(depot, step)
+        driving += minutes
+        all_driving += minutes
+      }
+      :meal => {
+        expect minutes >= terms.min_meal
+        (driving, working, unpaid) = (0, 0, terms.min_meal)
+      }
+    }
+
+    expect driving <= terms.max_continuous_driving and working <= terms.max_without_meal
+  }
+
+  span = last.end.minutes - first.start.minutes
+  expect span <= terms.max_span
+  expect card.paid_minutes == max(span - unpaid, terms.min_paid)
+  expect card.driving_minutes == all_driving and all_driving > 0
+}
+
+test "every report passes the audit" (seed: Int, rounds: u8) {
+  depot = some_depot(seed, max_trams: 4, max_calls: 7)
+  network = Network(depot)
+  report = Report(network, plan(network, Effort { rounds: rounds % 3, seed }))
+  for tram in depot.trams { audit_cover(depot, report, tram) }
+  for card in report.cards { audit_card(depot, card) }
+  expect report.cards.map(card => card.steps[0].start.minutes).is_sorted()
+}
