@@ -84,6 +84,9 @@ type Search {
 fn Search.new(network: Network, take drafts: List<Draft>, seed: Int) -> Search {
   var holders = List<Size?>.filled(network.legs.size, none)
   for at, draft in drafts { mark_holder(edit holders, network.legs, draft, at) }
+
+  // Covering more work may take more drivers, and a swap can only reach a draft that's there.
+  drafts.grow_by(drafts.count(draft => not is_legal(network, draft)), [])
   Search { drafts, holders, rng: random.new(seed) }
 }
 

@@ -37,6 +37,12 @@ test "a duty is split if that covers more work" {
     == ["0: 05:00 Depot, 09:00 South + 2: 09:40 South, 12:00 Depot", "1: 06:00 Depot, 08:00 Depot"]
 }
 
+test "work that can be driven isn't left uncovered with work that can't" {
+  trams = ["05:00 South, 09:00 South", "10:00 Depot, 11:00 Depot"]
+  expect improved(trams, [[0, 1]], Terms { ..usual_terms, max_without_meal: 250 })
+    == ["0: 05:00 South, 09:00 South", "1: 10:00 Depot, 11:00 Depot"]
+}
+
 test "the effort alone decides the result, and no rounds change nothing" {
   network = network_of([hourly(5, 24), hourly(6, 20)])
   drafts = join(network, cut(network, network.legs))
