@@ -1,0 +1,91 @@
+#!/usr/bin/env python3
+"""Plans a real depot's worth of trams, and then a whole city's, with the built program."""
+import json
+import os
+import random
+import subprocess
+
+WALKS = {"Gate": 3, "Junction": 12, "Market": 20}
+TERMS = {
+    "max_continuous_driving": 270,
+    "min_meal": 40,
+    "max_without_meal": 300,
+    "max_span": 600,
+    "sign_on": 10,
+    "sign_off": 5,
+    "min_paid": 240,
+}
+
+
+def working(rng, start, end):
+    """Runs out at `start`, shuttles between two termini, and runs in at about `end`."""
+    relief = rng.choice(list(WALKS))
+    calls = [(start, "Depot"), (start + 5, relief)]
+    while calls[-1][0] < end - 60:
+        for terminus, minutes in ("City", 35), ("Suburb", 18):
+            calls.append((calls[-1][0] + minutes + rng.randrange(4), terminus))
+            calls.append((calls[-1][0] + minutes + rng.randrange(3, 9), relief))
+    return calls + [(calls[-1][0] + 5, "Depot")]
+
+
+def fleet(size):
+    """Two trams in three run for up to nineteen hours, and the rest only in the peaks."""
+    rng = random.Random(size)
+    return [
+        [working(rng, rng.randrange(300, 420), rng.randrange(1140, 1440))]
+        if number % 3
+        else [
+            working(rng, rng.randrange(380, 450), rng.randrange(560, 640)),
+            working(rng, rng.randrange(870, 960), rng.randrange(1110, 1200)),
+        ]
+        for number in range(size)
+    ]
+
+
+def depot_json(trams):
+    def call(time, stop):
+        return {"time": "%02d:%02d" % divmod(time, 60), "stop": stop}
+
+    return json.dumps({
+        "depot": "Depot",
+        "relief_stops": list(WALKS),
+        "walks": [{"from": "Depot", "to": to, "minutes": minutes} for to, minutes in WALKS.items()],
+        "terms": TERMS,
+        "trams": [
+            {"name": str(number), "workings": [[call(*each) for each in calls] for calls in tram]}
+            for number, tram in enumerate(trams)
+        ],
+    })
+
+
+def minutes_of(time):
+    hours, minutes = time.split(":")
+    return int(hours) * 60 + int(minutes)
+
+
+def count_duties(trams, rounds):
+    """Also checks that every minute of running is driven exactly once."""
+    command = [os.environ["PROGRAM"], "-", "--json", "--rounds", str(rounds)]
+    cards = json.loads(subprocess.check_output(command, input=depot_json(trams), text=True))["cards"]
+    driven = sorted(
+        (int(step["tram"]), minute)
+        for card in cards
+        for step in card["steps"]
+        if step["activity"] == "drive"
+        for minute in range(minutes_of(step["start"]), minutes_of(step["end"]))
+    )
+    running = [
+        (number, minute)
+        for number, tram in enumerate(trams)
+        for calls in tram
+        for minute in range(calls[0][0], calls[-1][0])
+    ]
+    assert driven == running
+    return len(cards)
+
+
+# The peaks are over a span apart, so each tram needs two drivers at the very least.
+for size, rounds, most_duties in (60, 200, 132), (500, 50, 1125):
+    trams = fleet(size)
+    joined, swapped = count_duties(trams, 0), count_duties(trams, rounds)
+    assert swapped <= most_duties < joined, f"{size} trams: {joined} duties, then {swapped}"
