@@ -2,7 +2,7 @@
 import ./depot { Terms }
 import ./legal { is_legal }
 import ./network { Network }
-import ./pieces { Piece, push_joined }
+import ./pieces { Piece, TramMinute, all_follow, push_joined, times_covered }
 
 // The best way to cut the legs from some position on.
 type Cutting {
@@ -16,9 +16,16 @@ type Cutting {
 // Groups legs into pieces of about half a duty, so that they can be paired. Where it can be, each
 // piece is also a legal duty by itself, in case it finds no partner.
 pub fn cut(network: Network, legs: [Piece]) -> List<Piece> {
+  claim every minute: TramMinute { times_covered(result, minute) == times_covered(legs, minute) }
+  claim if all_follow(legs, network.legs) { all_follow(result, network.legs) }
+
   cuttings = best_cuttings(network, legs)
   var pieces = List<Piece>(), next_cut = 0
   for at, leg in legs {
+    invariant every minute: TramMinute {
+      times_covered(pieces, minute) == times_covered(legs[..at], minute)
+    }
+
     if at == next_cut {
       pieces.push(leg)
       next_cut = cuttings[at].first_cut

@@ -1,17 +1,42 @@
 // The second stage of planning: joining pieces into duties.
 import ./legal { is_legal }
 import ./network { Network }
-import ./pieces { Piece, push_joined }
+import ./pieces { Piece, TramMinute, all_follow, push_joined, times_covered }
 
 // The pieces that are meant for one driver. A draft that's still not legal when planning ends
 // becomes uncovered work.
 pub type Draft = List<Piece>
 
+pub spec fn times_drafted(drafts: [Draft], minute: TramMinute) -> Int {
+  drafts.sum(draft => times_covered(draft, minute))
+}
+
+pub spec fn drafts_follow(drafts: [Draft], legs: [Piece]) -> Bool {
+  every draft in drafts { all_follow(draft, legs) }
+}
+
+// Says whether `after` shares out the same work as `before`, and is cut only where legs meet.
+pub spec fn is_regrouping(before: [Draft], after: [Draft], legs: [Piece]) -> Bool {
+  (every minute: TramMinute {
+    times_drafted(after, minute) == times_drafted(before, minute)
+  }) and (drafts_follow(after, legs) or not drafts_follow(before, legs))
+}
+
 // Goes through the day, and gives each piece to a driver who can take it, or else to a new one.
 pub fn join(network: Network, pieces: [Piece]) -> List<Draft> {
+  claim every minute: TramMinute {
+    times_drafted(result, minute) == times_covered(pieces, minute)
+  }
+
+  claim if all_follow(pieces, network.legs) { drafts_follow(result, network.legs) }
+
   in_order = pieces.sorted_by(piece => piece.start.time)
   var drafts = List<Draft>()
-  for piece in in_order {
+  for at, piece in in_order {
+    invariant every minute: TramMinute {
+      times_drafted(drafts, minute) == times_covered(in_order[..at], minute)
+    }
+
     if find_taker(network, drafts, piece) is some(taker) {
       push_joined(edit drafts[taker], piece)
     } else {

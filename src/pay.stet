@@ -4,14 +4,19 @@ import ./network { Network }
 import ./pieces { Piece }
 
 // A duty is paid from signing on to signing off, less one meal of the shortest length.
+pub spec fn minutes_owed(network: Network, pieces: [Piece]) -> Int {
+  require pieces.size > 0
+
+  last = pieces.size - 1
+  on_duty = spell_end(network, pieces, last) - spell_start(network, pieces, 0)
+  meal = if has_meal_between(network, pieces, 0, last) { network.terms.min_meal } else { 0 }
+  max(on_duty - meal, network.terms.min_paid)
+}
+
 pub fn paid_minutes(network: Network, pieces: [Piece]) -> Int {
   require pieces.size > 0
 
-  spec last = pieces.size - 1
-  spec on_duty = spell_end(network, pieces, last) - spell_start(network, pieces, 0)
-  spec meal = if has_meal_between(network, pieces, 0, last) { network.terms.min_meal } else { 0 }
-
-  claim result == max(on_duty - meal, network.terms.min_paid)
+  claim result == minutes_owed(network, pieces)
 
   // Nobody drives, walks, or signs on or off for nothing.
   claim if keeps_rules(network, pieces) { result >= minutes_worked(network, pieces, pieces.size) }

@@ -13,9 +13,30 @@ pub fn Piece.minutes(self) -> Int { @end.time - @start.time }
 // Says whether `next` is the same tram, carrying straight on from this piece.
 pub fn Piece.runs_into(self, next: Piece) -> Bool { @tram == next.tram and @end == next.start }
 
-// How many of the pieces have this tram during the minute that begins at `minute`.
-pub spec fn times_covered(pieces: [Piece], tram: Int, minute: Int) -> Int {
-  pieces.count(piece => piece.tram == tram and piece.start.time <= minute < piece.end.time)
+// One minute of one tram's day, named by the time when it begins.
+pub data TramMinute { tram: Int, time: Int }
+
+pub spec fn Piece.covers(self, minute: TramMinute) -> Bool {
+  @tram == minute.tram and @start.time <= minute.time < @end.time
+}
+
+pub spec fn times_covered(pieces: [Piece], minute: TramMinute) -> Int {
+  pieces.count(piece => piece.covers(minute))
+}
+
+// Says whether the piece's tram really is at those stops at those times.
+pub spec fn Piece.follows(self, legs: [Piece]) -> Bool {
+  calls_at(legs, @tram, @start) and calls_at(legs, @tram, @end)
+}
+
+spec fn calls_at(legs: [Piece], tram: Size, point: Point) -> Bool {
+  any leg in legs {
+    leg.tram == tram and (leg.start == point or leg.end == point)
+  }
+}
+
+pub spec fn all_follow(pieces: [Piece], legs: [Piece]) -> Bool {
+  every piece in pieces { piece.follows(legs) }
 }
 
 pub spec fn driving_minutes(pieces: [Piece]) -> Int {
@@ -24,6 +45,14 @@ pub spec fn driving_minutes(pieces: [Piece]) -> Int {
 
 // Adds a piece to the end of a list, as part of the last one if it carries straight on from it.
 pub fn push_joined(edit pieces: List<Piece>, piece: Piece) {
+  claim every minute: TramMinute {
+    times_covered(pieces, minute) == times_covered(old pieces, minute) + Int(piece.covers(minute))
+  }
+
+  claim every legs: [Piece] {
+    if all_follow(old pieces, legs) and piece.follows(legs) { all_follow(pieces, legs) }
+  }
+
   if pieces.last() is some(last) and last.runs_into(piece) {
     pieces[pieces.size - 1] = Piece { ..piece, start: last.start }
   } else {
@@ -34,6 +63,13 @@ pub fn push_joined(edit pieces: List<Piece>, piece: Piece) {
 // Divides pieces into the work before a time and the work after it. A piece that spans the time is
 // cut where the next of its legs begins. `legs` are in order of tram and then time.
 fn split(legs: [Piece], pieces: [Piece], time: Int) -> (List<Piece>, List<Piece>) {
+  claim every minute: TramMinute {
+    times_covered(result.0, minute) + times_covered(result.1, minute)
+      == times_covered(pieces, minute)
+  }
+
+  claim if all_follow(pieces, legs) { all_follow(result.0, legs) and all_follow(result.1, legs) }
+
   var before = List<Piece>(), after = List<Piece>()
   for piece in pieces {
     if time <= piece.start.time {
@@ -51,6 +87,10 @@ fn split(legs: [Piece], pieces: [Piece], time: Int) -> (List<Piece>, List<Piece>
 
 // Finds the first point inside a piece, at or after a time, where it can be cut.
 fn next_cut(legs: [Piece], piece: Piece, time: Int) -> Point? {
+  claim if result is some(point) {
+    piece.start.time < point.time < piece.end.time and calls_at(legs, piece.tram, point)
+  }
+
   if time >= piece.end.time { return none }
   leg = try legs.get(first_leg_from(legs, piece.tram, time))
   is_inside = leg.tram == piece.tram and piece.start.time < leg.start.time < piece.end.time
@@ -71,6 +111,15 @@ pub fn exchange(
   from: Int,
   until: Int,
 ) -> (List<Piece>, List<Piece>) {
+  claim every minute: TramMinute {
+    times_covered(result.0, minute) + times_covered(result.1, minute)
+      == times_covered(one, minute) + times_covered(other, minute)
+  }
+
+  claim if all_follow(one, legs) and all_follow(other, legs) {
+    all_follow(result.0, legs) and all_follow(result.1, legs)
+  }
+
   (crossed_one, crossed_other) = exchange_from(legs, one, other, from)
   exchange_from(legs, crossed_one, crossed_other, until)
 }
@@ -87,6 +136,14 @@ fn exchange_from(
 }
 
 fn joined(take pieces: List<Piece>, more: [Piece]) -> List<Piece> {
+  claim every minute: TramMinute {
+    times_covered(result, minute) == times_covered(old pieces, minute) + times_covered(more, minute)
+  }
+
+  claim every legs: [Piece] {
+    if all_follow(old pieces, legs) and all_follow(more, legs) { all_follow(result, legs) }
+  }
+
   for piece in more { push_joined(edit pieces, piece) }
   pieces
 }

@@ -1,10 +1,10 @@
 // Planning a day's duties.
 import ./cutting { cut }
-import ./joining { Draft, join }
+import ./joining { Draft, drafts_follow, join, times_drafted }
 import ./legal { has_relief_ends, is_legal, keeps_rules }
 import ./network { Network }
-import ./pay { paid_minutes }
-import ./pieces { Piece }
+import ./pay { minutes_owed, minutes_worked, paid_minutes }
+import ./pieces { Piece, TramMinute, all_follow, times_covered }
 import ./swapping { Effort, improve }
 
 // Duties are in order of signing on, and uncovered work is by tram and then by time.
@@ -19,11 +19,36 @@ pub table Reason | explanation: Str {
   no_duty_found  | "no duty was found with time to get to it and back"
 }
 
+pub spec fn Roster.times_listed(self, minute: TramMinute) -> Int {
+  @duties.sum(duty => times_covered(duty.pieces, minute))
+    + @uncovered.count(work => work.piece.covers(minute))
+}
+
+pub spec fn Roster.is_sound(self, network: Network) -> Bool {
+  every duty in @duties { duty.is_sound(network) }
+}
+
+pub spec fn Duty.is_sound(self, network: Network) -> Bool {
+  keeps_rules(network, @pieces)
+    and all_follow(@pieces, network.legs)
+    and @paid_minutes == minutes_owed(network, @pieces)
+    and @paid_minutes >= minutes_worked(network, @pieces, @pieces.size)
+}
+
 pub fn plan(network: Network, effort: Effort = Effort {}) -> Roster {
-  claim every duty in result.duties { keeps_rules(network, duty.pieces) }
+  claim every minute: TramMinute {
+    result.times_listed(minute) == times_covered(network.legs, minute)
+  }
+
+  claim result.is_sound(network)
 
   var roster = Roster { duties: [], uncovered: [] }, workable = List<Piece>()
-  for leg in network.legs {
+  for at, leg in network.legs {
+    invariant every minute: TramMinute {
+      roster.times_listed(minute) + times_covered(workable, minute)
+        == times_covered(network.legs[..at], minute)
+    }
+
     if why_impossible(network, leg) is some(reason) {
       roster.uncovered.push(Uncovered { piece: leg, reason })
     } else {
@@ -32,9 +57,8 @@ pub fn plan(network: Network, effort: Effort = Effort {}) -> Roster {
   }
 
   drafts = improve(network, join(network, cut(network, workable)), effort)
-  for draft in drafts { roster.add(network, draft) }
-  roster.duties.sort_by(duty => legal.sign_on_time(network, duty.pieces[0]))
-  roster.uncovered.sort_by(work => (work.piece.tram, work.piece.start.time))
+  roster.add(network, drafts)
+  roster.sort(network)
   roster
 }
 
@@ -46,10 +70,36 @@ fn why_impossible(network: Network, leg: Piece) -> Reason? {
   if leg.minutes() > longest { :too_long } else { none }
 }
 
-fn Roster.add(edit self, network: Network, draft: Draft) {
-  if is_legal(network, draft) {
-    @duties.push(Duty { pieces: draft, paid_minutes: paid_minutes(network, draft) })
-  } else {
-    @uncovered.append(draft.map(piece => Uncovered { piece, reason: :no_duty_found }))
+fn Roster.add(edit self, network: Network, drafts: [Draft]) {
+  claim every minute: TramMinute {
+    @times_listed(minute) == (old self).times_listed(minute) + times_drafted(drafts, minute)
   }
+
+  claim if (old self).is_sound(network) and drafts_follow(drafts, network.legs) {
+    @is_sound(network)
+  }
+
+  for at, draft in drafts {
+    invariant every minute: TramMinute {
+      @times_listed(minute) == (old self).times_listed(minute) + times_drafted(drafts[..at], minute)
+    }
+
+    invariant if (old self).is_sound(network) and drafts_follow(drafts, network.legs) {
+      @is_sound(network)
+    }
+
+    if is_legal(network, draft) {
+      @duties.push(Duty { pieces: draft, paid_minutes: paid_minutes(network, draft) })
+    } else {
+      @uncovered.append(draft.map(piece => Uncovered { piece, reason: :no_duty_found }))
+    }
+  }
+}
+
+fn Roster.sort(edit self, network: Network) {
+  claim every minute: TramMinute { @times_listed(minute) == (old self).times_listed(minute) }
+  claim if (old self).is_sound(network) { @is_sound(network) }
+
+  @duties.sort_by(duty => legal.sign_on_time(network, duty.pieces[0]))
+  @uncovered.sort_by(work => (work.piece.tram, work.piece.start.time))
 }

@@ -1,7 +1,7 @@
 // The last stage of planning: improving the duties by swapping pieces between them. It's simulated
 // annealing, which accepts some swaps that cost a little, and fewer of them as it goes on.
 import random
-import ./joining { Draft }
+import ./joining { Draft, is_regrouping }
 import ./legal { is_legal }
 import ./network { Network }
 import ./pay { paid_minutes }
@@ -32,15 +32,19 @@ const uncovered_weight = 1_000_000.0
 
 // Returns the cheapest drafts that any round ended with. Some of them may have been emptied.
 pub fn improve(network: Network, take drafts: List<Draft>, effort: Effort) -> List<Draft> {
+  claim is_regrouping(old drafts, result, network.legs)
+  claim total_cost(network, result) <= total_cost(network, old drafts)
+
   var search = Search(network, drafts, effort.seed)
   var best = drafts, best_cost = total_cost(network, best)
   for round in 0..effort.rounds {
+    invariant is_regrouping(old drafts, search.drafts, network.legs)
+    invariant best_cost == total_cost(network, best)
+      and best_cost <= total_cost(network, old drafts)
+
     progress = F64(round + 1) / F64(effort.rounds)
     temperature = first_temperature * (last_temperature / first_temperature).pow(progress)
-    for _ in 0..tries_per_round {
-      for one in 0..search.drafts.size { search.try_swap(network, one, temperature) }
-    }
-
+    search.run_round(network, temperature)
     cost = total_cost(network, search.drafts)
     if cost < best_cost { (best, best_cost) = (search.drafts, cost) }
   }
@@ -82,6 +86,8 @@ type Search {
 }
 
 fn Search.new(network: Network, take drafts: List<Draft>, seed: Int) -> Search {
+  claim is_regrouping(old drafts, result.drafts, network.legs)
+
   var holders = List<Size?>.filled(network.legs.size, none)
   for at, draft in drafts { mark_holder(edit holders, network.legs, draft, at) }
 
@@ -90,7 +96,16 @@ fn Search.new(network: Network, take drafts: List<Draft>, seed: Int) -> Search {
   Search { drafts, holders, rng: random.new(seed) }
 }
 
+fn Search.run_round(edit self, network: Network, temperature: F64) {
+  claim is_regrouping(old @drafts, @drafts, network.legs)
+
+  count = @drafts.size
+  for attempt in 0..tries_per_round * count { @try_swap(network, attempt % count, temperature) }
+}
+
 fn Search.try_swap(edit self, network: Network, one: Size, temperature: F64) {
+  claim is_regrouping(old @drafts, @drafts, network.legs)
+
   if @drafts[one].is_empty() { return }
   other = @pick_partner(network, one) else return
   if other == one { return }
