@@ -1,8 +1,8 @@
 // A depot's day, checked and ready to plan.
 import ./clock { Minutes, Time }
-import ./depot { Depot, Terms, Tram }
-import ./pieces { Piece, Point }
-import ./stops { Stops, depot_stop }
+import ./depot { Depot, Terms, Tram, Working }
+import ./pieces { Piece, Point, TramMinute, times_covered }
+import ./stops { Stops }
 
 pub type Network {
   pub readonly stops: Stops,
@@ -32,13 +32,41 @@ pub TramProblem is Shown {
   }
 }
 
+pub spec fn needs_driver(depot: Depot, minute: TramMinute) -> Bool {
+  tram = depot.trams.get(minute.tram) else return false
+  any at in 0..tram.workings.size { is_out_for(depot, tram, at, minute.time) }
+}
+
+// Says whether a tram is on a working, or is standing outside the depot ready for it.
+spec fn is_out_for(depot: Depot, tram: Tram, at: Int, time: Int) -> Bool {
+  require 0 <= at < tram.workings.size
+
+  first = tram.workings[at][0]
+  is_standing = at > 0
+    and first.stop != depot.name
+    and end_time(tram.workings[at - 1]) <= time < first.time.minutes
+  is_standing or first.time.minutes <= time < end_time(tram.workings[at])
+}
+
+spec fn end_time(working: Working) -> Int { working[working.size - 1].time.minutes }
+
 pub fn Network.new(depot: Depot) -> Network {
+  claim if succeeds {
+    every minute: TramMinute {
+      times_covered(result.legs, minute) == Int(needs_driver(depot, minute))
+    }
+  }
+
   stops = Stops(depot)
   var names = Set<Text>(), legs = List<Piece>()
   for number, tram in depot.trams {
+    invariant every minute: TramMinute {
+      times_covered(legs, minute) == Int(minute.tram < number and needs_driver(depot, minute))
+    }
+
     if names.has(tram.name) { fail TramProblem.listed_twice(tram.name) }
     names.add(tram.name)
-    legs.append(tram_legs(stops, number, tram))
+    legs.append(tram_legs(depot, stops, number))
   }
 
   Network { stops, terms: depot.terms, tram_names: depot.trams.map(tram => tram.name), legs }
@@ -46,39 +74,95 @@ pub fn Network.new(depot: Depot) -> Network {
 
 // Joins a tram's workings into runs, which are the spells between its stays in the depot, and
 // divides each run into legs.
-fn tram_legs(stops: Stops, number: Size, tram: Tram) -> List<Piece> {
+fn tram_legs(depot: Depot, stops: Stops, number: Size) -> List<Piece> {
+  require number < depot.trams.size
+
+  claim if succeeds {
+    every minute: TramMinute {
+      times_covered(result, minute) == Int(minute.tram == number and needs_driver(depot, minute))
+    }
+  }
+
+  tram = depot.trams[number]
   var legs = List<Piece>(), run = List<Point>()
-  for working in tram.workings {
-    for at, call in working {
-      time = Minutes.of(call.time.minutes) else fail TramProblem.outside_day(tram.name, call.time)
-      stop = stops.find(call.stop) else panic("every stop that a tram calls at has a number")
-      if run.last() is some(last) {
-        if time < last.time {
-          fail TramProblem.runs_backward(tram.name, Time { minutes: last.time }, call.time)
+  for at, working in tram.workings {
+    invariant if at == 0 {
+      run.is_empty() and legs.is_empty()
+    } else {
+      run.size > 0
+        and run[0].time <= run[run.size - 1].time
+        and run[run.size - 1].time == end_time(tram.workings[at - 1])
+        and every minute: TramMinute {
+          minute.time < run[0].time or times_covered(legs, minute) == 0
         }
+    }
 
-        if at == 0 and stop != last.stop {
-          fail TramProblem.jumps(tram.name, stops.name(last.stop), call.stop, call.time)
-        }
+    invariant every minute: TramMinute {
+      times_covered(legs, minute) + Int(is_during(number, run, minute)) == Int(
+        minute.tram == number and any done in 0..at { is_out_for(depot, tram, done, minute.time) }
+      )
+    }
 
-        if at == 0 and stop == depot_stop and time > last.time {
-          legs.append(run_legs(stops, number, run))
-          run.clear()
-        }
+    points = points_of(stops, tram, working)
+    if run.last() is some(last) {
+      check_order(tram, Time { minutes: last.time }, working[0].time)
+      if points[0].stop != last.stop {
+        fail TramProblem.jumps(tram.name, stops.name(last.stop), working[0].stop, working[0].time)
       }
 
-      run.push(Point { time, stop })
+      if working[0].stop == depot.name and points[0].time > last.time {
+        legs.append(run_legs(stops, number, run))
+        run.clear()
+      }
     }
+
+    run.extend(points)
   }
 
   legs + run_legs(stops, number, run)
 }
 
+fn points_of(stops: Stops, tram: Tram, working: Working) -> List<Point> {
+  claim if succeeds {
+    result.size == working.size
+      and result[0].time <= result[result.size - 1].time
+      and every at, point in result { point.time == working[at].time.minutes }
+  }
+
+  var points = List<Point>()
+  for at, call in working {
+    time = Minutes.of(call.time.minutes) else fail TramProblem.outside_day(tram.name, call.time)
+    stop = stops.find(call.stop) else panic("every stop that a tram calls at has a number")
+    if at > 0 { check_order(tram, working[at - 1].time, call.time) }
+    points.push(Point { time, stop })
+  }
+
+  points
+}
+
+fn check_order(tram: Tram, from: Time, to: Time) {
+  if to.minutes < from.minutes { fail TramProblem.runs_backward(tram.name, from, to) }
+}
+
+spec fn is_during(tram: Size, run: [Point], minute: TramMinute) -> Bool {
+  minute.tram == tram and run.size > 0 and run[0].time <= minute.time < run[run.size - 1].time
+}
+
 // Divides a run at its relief stops. Of several in the same minute, only the first is used.
 fn run_legs(stops: Stops, tram: Size, run: [Point]) -> List<Piece> {
+  claim every minute: TramMinute {
+    times_covered(result, minute) == Int(is_during(tram, run, minute))
+  }
+
   end = run.last() else return []
   var legs = List<Piece>(), start = run[0]
   for point in run {
+    invariant start.time == run[0].time or run[0].time < start.time < end.time
+    invariant every minute: TramMinute {
+      times_covered(legs, minute)
+        == Int(minute.tram == tram and run[0].time <= minute.time < start.time)
+    }
+
     if stops.is_relief(point.stop) and start.time < point.time < end.time {
       legs.push(Piece { tram, start, end: point })
       start = point

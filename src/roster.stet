@@ -1,8 +1,9 @@
 // Planning a day's duties.
 import ./cutting { cut }
+import ./depot { Depot }
 import ./joining { Draft, drafts_follow, join, times_drafted }
 import ./legal { has_relief_ends, is_legal, keeps_rules }
-import ./network { Network }
+import ./network { Network, needs_driver }
 import ./pay { minutes_owed, minutes_worked, paid_minutes }
 import ./pieces { Piece, TramMinute, all_follow, times_covered }
 import ./swapping { Effort, improve }
@@ -60,6 +61,15 @@ pub fn plan(network: Network, effort: Effort = Effort {}) -> Roster {
   roster.add(network, drafts)
   roster.sort(network)
   roster
+}
+
+// The first rule in full, from what the depot supplied to the roster.
+pub proof fn each_minute_is_listed_once(depot: Depot, effort: Effort, minute: TramMinute) {
+  claim if Network(depot) returns network {
+    if plan(network, effort) returns roster {
+      roster.times_listed(minute) == if needs_driver(depot, minute) { 1 } else { 0 }
+    }
+  }
 }
 
 // Says why no duty at all could include this leg, if that's plain from the leg alone.
