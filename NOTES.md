@@ -13,7 +13,7 @@ SPEC.md leaves these open. Each has the answer that the program uses today.
   if the duty has a meal. The depot may set a minimum for each duty.
 - **Does a standing tram need a driver?** Yes, unless it's in the depot between two workings.
 - **Which roster is better?** The one with less uncovered work, then fewer duties, then less paid
-  time.
+  time. Each piece counts there as ten more minutes, so that nobody changes trams to save a few.
 
 ## Rules that must always hold
 1. Every minute that a tram runs is on exactly one duty, or is listed once as uncovered.
@@ -23,3 +23,19 @@ SPEC.md leaves these open. Each has the answer that the program uses today.
 5. Nobody drives for longer than the limit without a meal, or is on duty for longer than the span.
 6. Every minute of driving, walking and signing on or off is paid.
 7. Swapping pieces never makes the roster worse.
+
+## Other rules
+- A walk takes as long both ways, unless each way is listed. A listed time is always used. With none
+  listed, a driver goes by way of the depot.
+- Changing trams at one stop takes no time.
+- A tram that stands at a relief stop can change drivers when it arrives or when it leaves.
+- Of a tram's relief calls in one minute, only the first is used. In the minute when it starts or
+  ends a spell on the road, only that start or end is.
+- Work before a tram's first relief stop, or after its last, is uncovered.
+- Names are compared exactly. A call at a name that isn't a relief stop is an ordinary stop.
+- A call's time is from 00:00 to 99:59, and a term or a walk is at most 5,999 minutes. A sign-on
+  before the day's first midnight is shown with a minus, as in -00:05.
+- These are refused: unknown fields, two trams with one name, times that run backward, a walk that
+  names any but a relief stop, two times for one walk, and a walk from a stop to itself that takes
+  any time.
+- Duties are numbered in order of signing on. The same input, rounds and seed give the same roster.
