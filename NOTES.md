@@ -23,6 +23,7 @@ SPEC.md leaves these open. Each has the answer that the program uses today.
 5. Nobody drives for longer than the limit without a meal, or is on duty for longer than the span.
 6. Every minute of driving, walking and signing on or off is paid.
 7. Swapping pieces never makes the roster worse.
+8. A leg (a stretch between two relief stops) that one driver could work alone is never uncovered.
 
 ## Other rules
 - A walk takes as long both ways, unless each way is listed. A listed time is always used. With none
@@ -32,6 +33,7 @@ SPEC.md leaves these open. Each has the answer that the program uses today.
 - Of a tram's relief calls in one minute, only the first is used. In the minute when it starts or
   ends a spell on the road, only that start or end is.
 - Work before a tram's first relief stop, or after its last, is uncovered.
+- Uncovered work is listed one leg at a time.
 - Names are compared exactly. A call at a name that isn't a relief stop is an ordinary stop.
 - A call's time is from 00:00 to 99:59, and a term or a walk is at most 5,999 minutes. A sign-on
   before the day's first midnight is shown with a minus, as in -00:05.

@@ -1,7 +1,7 @@
 // Plans generated depots, and audits the cards against what the depot supplied. The audit goes
 // minute by minute and step by step, and calls none of the planner's rules.
 import random
-import ./cards { Card, Report, Step }
+import ./cards { Card, Report, Step, UncoveredWork }
 import ./clock { Time }
 import ./depot { Call, Depot, Terms, Tram, Walk, Working }
 import ./network { Network }
@@ -74,16 +74,19 @@ fn audit_cover(depot: Depot, report: Report, tram: Tram) {
 }
 
 fn walking_minutes(depot: Depot, from: Str, to: Str) -> Int {
+  if from == to { return 0 }
   listed = depot.walks.first_where(walk => walk.from == from and walk.to == to)
     else depot.walks.first_where(walk => walk.from == to and walk.to == from)
   listed?.minutes
     else (walking_minutes(depot, from, depot.name) + walking_minutes(depot, depot.name, to))
 }
 
+fn is_relief(depot: Depot, stop: Str) -> Bool { stop == depot.name or depot.relief_stops.has(stop) }
+
 fn audit_changes(depot: Depot, step: Step) {
   tram = depot.trams.first_where(tram => step.tram == tram.name) else panic("no such tram")
   for call in [Call { time: step.start, stop: step.from }, Call { time: step.end, stop: step.to }] {
-    expect call.stop == depot.name or depot.relief_stops.has(call.stop)
+    expect is_relief(depot, call.stop)
     expect tram.workings.any(calls => calls.has(call))
   }
 }
@@ -128,11 +131,50 @@ fn audit_card(depot: Depot, card: Card) {
   expect card.driving_minutes == all_driving and all_driving > 0
 }
 
-test "every report passes the audit" (seed: Int, rounds: u8) {
-  depot = some_depot(seed, max_trams: 4, max_calls: 7)
+// Uncovered work passes no relief stop, and one driver couldn't sign on, work it and sign off.
+fn audit_uncovered(depot: Depot, work: UncoveredWork) {
+  tram = depot.trams.first_where(tram => tram.name == work.tram) else panic("no such tram")
+  for call in tram.workings.flat_map(calls => calls).filter(call => is_relief(depot, call.stop)) {
+    expect not work.start.minutes < call.time.minutes < work.end.minutes
+  }
+
+  if not is_relief(depot, work.from) or not is_relief(depot, work.to) {
+    expect work.reason is :no_relief_stop
+    return
+  }
+
+  terms = depot.terms
+  driving = work.end.minutes - work.start.minutes
+  walks =
+    walking_minutes(depot, depot.name, work.from) + walking_minutes(depot, work.to, depot.name)
+  longest = min(terms.max_without_meal, terms.max_span)
+  if driving > terms.max_continuous_driving or driving > longest {
+    expect work.reason is :too_long
+  } else {
+    expect work.reason is :no_duty_found
+    expect terms.sign_on + walks + driving + terms.sign_off > longest
+  }
+}
+
+fn audit(depot: Depot, effort: Effort) {
   network = Network(depot)
-  report = Report(network, plan(network, Effort { rounds: rounds % 3, seed }))
+  report = Report(network, plan(network, effort))
   for tram in depot.trams { audit_cover(depot, report, tram) }
   for card in report.cards { audit_card(depot, card) }
+  for work in report.uncovered { audit_uncovered(depot, work) }
   expect report.cards.map(card => card.steps[0].start.minutes).is_sorted()
+}
+
+test "every report passes the audit" (seed: Int, rounds: u8) {
+  audit(some_depot(seed, max_trams: 4, max_calls: 7), Effort { rounds: rounds % 3, seed })
+}
+
+// Long walks make legs that can only be worked together, which the usual terms seldom do.
+test "the audit is passed when relief stops are far from the depot" {
+  for seed in 0..300 {
+    var depot = some_depot(seed, max_trams: 3, max_calls: 7)
+    depot.terms.max_without_meal = 100
+    for edit walk in depot.walks { walk.minutes += 20 }
+    audit(depot, Effort { rounds: 1, seed })
+  }
 }

@@ -1,7 +1,7 @@
 // The second stage of planning: joining pieces into duties.
 import ./legal { is_legal }
 import ./network { Network }
-import ./pieces { Piece, TramMinute, all_follow, push_joined, times_covered }
+import ./pieces { Piece, TramMinute, all_follow, legs_of, push_joined, times_covered }
 
 // The pieces that are meant for one driver. A draft that's still not legal when planning ends
 // becomes uncovered work.
@@ -59,3 +59,43 @@ fn find_taker(network: Network, drafts: [Draft], piece: Piece) -> Size? {
 
   taker
 }
+
+// Gives each leg of a draft that isn't legal a draft of its own. Otherwise a leg that one driver
+// could work would be left uncovered along with its neighbours.
+pub fn break_up_illegal(network: Network, drafts: [Draft]) -> List<Draft> {
+  claim is_regrouping(drafts, result, network.legs)
+
+  var broken = List<Draft>()
+  for at, draft in drafts {
+    invariant is_regrouping(drafts[..at], broken, network.legs)
+
+    if is_legal(network, draft) {
+      broken.push(draft)
+    } else {
+      broken.append(lone_legs(network, draft))
+    }
+  }
+
+  broken
+}
+
+fn lone_legs(network: Network, draft: [Piece]) -> List<Draft> {
+  claim every minute: TramMinute {
+    times_drafted(result, minute) == times_covered(draft, minute)
+  }
+
+  claim if all_follow(draft, network.legs) { drafts_follow(result, network.legs) }
+
+  var drafts = List<Draft>()
+  for at, piece in draft {
+    invariant every minute: TramMinute {
+      times_drafted(drafts, minute) == times_covered(draft[..at], minute)
+    }
+
+    drafts.append(legs_of(network.legs, piece).map(alone))
+  }
+
+  drafts
+}
+
+fn alone(piece: Piece) -> Draft { [piece] }

@@ -85,6 +85,26 @@ fn split(legs: [Piece], pieces: [Piece], time: Int) -> (List<Piece>, List<Piece>
   (before, after)
 }
 
+// Cuts a piece wherever it can be cut, which gives the legs that it was made of.
+pub fn legs_of(legs: [Piece], piece: Piece) -> List<Piece> {
+  claim every minute: TramMinute { times_covered(result, minute) == Int(piece.covers(minute)) }
+  claim if piece.follows(legs) { all_follow(result, legs) }
+
+  var parts = List<Piece>(), rest = piece
+  while next_cut(legs, rest, rest.start.time + 1) is some(point) {
+    invariant every minute: TramMinute {
+      times_covered(parts, minute) + Int(rest.covers(minute)) == Int(piece.covers(minute))
+    }
+
+    invariant if piece.follows(legs) { all_follow(parts, legs) and rest.follows(legs) }
+
+    parts.push(Piece { ..rest, end: point })
+    rest = Piece { ..rest, start: point }
+  }
+
+  parts + [rest]
+}
+
 // Finds the first point inside a piece, at or after a time, where it can be cut.
 fn next_cut(legs: [Piece], piece: Piece, time: Int) -> Point? {
   claim if result is some(point) {

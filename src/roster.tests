@@ -1,5 +1,5 @@
 import ./depot { Terms }
-import ./samples { duty_text, hourly, network_of, piece_text, usual_terms }
+import ./samples { depot_of, duty_text, hourly, network_of, piece_text, usual_terms }
 
 // Gives a line for each duty, and then one for each uncovered piece.
 fn planned(trams: [Str], terms: Terms = usual_terms) -> List<Text> {
@@ -32,4 +32,25 @@ test "a leg that's over the driving limit is uncovered" {
 test "a leg is uncovered if the walks to it and back would break a limit" {
   expect planned(["05:00 South, 09:00 South"], Terms { ..usual_terms, max_span: 294 })
     == ["0: 05:00 South, 09:00 South is no_duty_found"]
+}
+
+// A swap once left 04:01 to 06:13 as one piece, and so uncovered, with the seed 25.
+test "a leg that one driver could work alone is driven, however short the search" {
+  terms = Terms {
+    max_continuous_driving: 90,
+    min_meal: 30,
+    max_without_meal: 100,
+    max_span: 601,
+    sign_on: 10,
+    min_paid: 230,
+  }
+
+  tram = "03:11 Depot, 04:01 North, 05:12 North, 05:23 Depot, 06:13 North, 07:43 Depot"
+  var depot = depot_of([tram], terms)
+  depot.walks[0].minutes = 41
+  network = Network(depot)
+  roster = plan(network, Effort { rounds: each(0..3), seed: each(0..50) })
+  expect roster.uncovered.all(
+    work => not work.piece.start.time <= 5 * 60 + 12 < work.piece.end.time
+  )
 }

@@ -1,7 +1,7 @@
 // The last stage of planning: improving the duties by swapping pieces between them. It's simulated
 // annealing, which accepts some swaps that cost a little, and fewer of them as it goes on.
 import random
-import ./joining { Draft, is_regrouping }
+import ./joining { Draft, break_up_illegal, is_regrouping }
 import ./legal { is_legal }
 import ./network { Network }
 import ./pay { paid_minutes }
@@ -30,7 +30,7 @@ const filling_weight = 300.0
 const duty_weight = 1_000.0
 const uncovered_weight = 1_000_000.0
 
-// Returns the cheapest drafts that any round ended with. Some of them may have been emptied.
+// Returns the cheapest drafts that any round ended with, once the illegal ones are broken up.
 pub fn improve(network: Network, take drafts: List<Draft>, effort: Effort) -> List<Draft> {
   claim is_regrouping(old drafts, result, network.legs)
   claim total_cost(network, result) <= total_cost(network, old drafts)
@@ -45,8 +45,9 @@ pub fn improve(network: Network, take drafts: List<Draft>, effort: Effort) -> Li
     progress = F64(round + 1) / F64(effort.rounds)
     temperature = first_temperature * (last_temperature / first_temperature).pow(progress)
     search.run_round(network, temperature)
-    cost = total_cost(network, search.drafts)
-    if cost < best_cost { (best, best_cost) = (search.drafts, cost) }
+    candidate = break_up_illegal(network, search.drafts)
+    cost = total_cost(network, candidate)
+    if cost < best_cost { (best, best_cost) = (candidate, cost) }
   }
 
   best
