@@ -1,5 +1,5 @@
 // The second stage of planning: joining pieces into duties.
-import ./legal { is_legal }
+import ./legal { is_legal, keeps_rules }
 import ./network { Network }
 import ./pieces { Piece, TramMinute, all_follow, legs_of, push_joined, times_covered }
 
@@ -20,6 +20,15 @@ pub spec fn is_regrouping(before: [Draft], after: [Draft], legs: [Piece]) -> Boo
   (every minute: TramMinute {
     times_drafted(after, minute) == times_drafted(before, minute)
   }) and (drafts_follow(after, legs) or not drafts_follow(before, legs))
+}
+
+// Says whether each draft is either a legal duty or a single leg.
+pub spec fn are_broken_up(network: Network, drafts: [Draft]) -> Bool {
+  every draft in drafts { keeps_rules(network, draft) or is_one_leg(network, draft) }
+}
+
+spec fn is_one_leg(network: Network, draft: [Piece]) -> Bool {
+  draft.size == 1 and network.legs.has(draft[0])
 }
 
 // Goes through the day, and gives each piece to a driver who can take it, or else to a new one.
@@ -64,10 +73,12 @@ fn find_taker(network: Network, drafts: [Draft], piece: Piece) -> Size? {
 // could work would be left uncovered along with its neighbours.
 pub fn break_up_illegal(network: Network, drafts: [Draft]) -> List<Draft> {
   claim is_regrouping(drafts, result, network.legs)
+  claim if drafts_follow(drafts, network.legs) { are_broken_up(network, result) }
 
   var broken = List<Draft>()
   for at, draft in drafts {
     invariant is_regrouping(drafts[..at], broken, network.legs)
+    invariant if drafts_follow(drafts, network.legs) { are_broken_up(network, broken) }
 
     if is_legal(network, draft) {
       broken.push(draft)
@@ -84,7 +95,9 @@ fn lone_legs(network: Network, draft: [Piece]) -> List<Draft> {
     times_drafted(result, minute) == times_covered(draft, minute)
   }
 
-  claim if all_follow(draft, network.legs) { drafts_follow(result, network.legs) }
+  claim if all_follow(draft, network.legs) {
+    drafts_follow(result, network.legs) and every lone in result { is_one_leg(network, lone) }
+  }
 
   var drafts = List<Draft>()
   for at, piece in draft {

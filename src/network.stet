@@ -1,7 +1,7 @@
 // A depot's day, checked and ready to plan.
 import ./clock { Minutes, Time }
 import ./depot { Depot, Terms, Tram, Working }
-import ./pieces { Piece, Point, TramMinute, times_covered }
+import ./pieces { Piece, Point, TramMinute, in_order, times_covered }
 import ./stops { Stops }
 
 pub type Network {
@@ -12,6 +12,7 @@ pub type Network {
   // since it passes no relief stop on the way.
   pub readonly legs: List<Piece>,
 }
+  claim in_order(@legs)
 
 pub type TramProblem =
   | listed_twice(tram: Text)
@@ -64,6 +65,8 @@ pub fn Network.new(depot: Depot) -> Network {
       times_covered(legs, minute) == Int(minute.tram < number and needs_driver(depot, minute))
     }
 
+    invariant in_order(legs) and every leg in legs { leg.tram < number }
+
     if names.has(tram.name) { fail TramProblem.listed_twice(tram.name) }
     names.add(tram.name)
     legs.append(tram_legs(depot, stops, number))
@@ -81,6 +84,10 @@ fn tram_legs(depot: Depot, stops: Stops, number: Size) -> List<Piece> {
     every minute: TramMinute {
       times_covered(result, minute) == Int(minute.tram == number and needs_driver(depot, minute))
     }
+  }
+
+  claim if succeeds {
+    in_order(result) and every leg in result { leg.tram == number }
   }
 
   tram = depot.trams[number]
@@ -102,6 +109,9 @@ fn tram_legs(depot: Depot, stops: Stops, number: Size) -> List<Piece> {
         minute.tram == number and any done in 0..at { is_out_for(depot, tram, done, minute.time) }
       )
     }
+
+    invariant in_order(legs)
+      and every leg in legs { leg.tram == number and leg.end.time < run[0].time }
 
     points = points_of(stops, tram, working)
     if run.last() is some(last) {
@@ -154,6 +164,11 @@ fn run_legs(stops: Stops, tram: Size, run: [Point]) -> List<Piece> {
     times_covered(result, minute) == Int(is_during(tram, run, minute))
   }
 
+  claim in_order(result)
+  claim every leg in result {
+    leg.tram == tram and run[0].time <= leg.start.time and leg.end.time <= run[run.size - 1].time
+  }
+
   end = run.last() else return []
   var legs = List<Piece>(), start = run[0]
   for point in run {
@@ -161,6 +176,13 @@ fn run_legs(stops: Stops, tram: Size, run: [Point]) -> List<Piece> {
     invariant every minute: TramMinute {
       times_covered(legs, minute)
         == Int(minute.tram == tram and run[0].time <= minute.time < start.time)
+    }
+
+    invariant in_order(legs)
+    invariant every leg in legs {
+      leg.tram == tram
+        and run[0].time <= leg.start.time
+        and (leg.end == start or leg.end.time < start.time)
     }
 
     if stops.is_relief(point.stop) and start.time < point.time < end.time {

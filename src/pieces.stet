@@ -13,6 +13,17 @@ pub fn Piece.minutes(self) -> Int { @end.time - @start.time }
 // Says whether `next` is the same tram, carrying straight on from this piece.
 pub fn Piece.runs_into(self, next: Piece) -> Bool { @tram == next.tram and @end == next.start }
 
+// Pieces are ordered by tram and then by time. Where two touch, the tram is at one stop.
+pub spec fn in_order(pieces: [Piece]) -> Bool {
+  every later in 0..pieces.size {
+    every earlier in 0..later { pieces[earlier].precedes(pieces[later]) }
+  }
+}
+
+spec fn Piece.precedes(self, next: Piece) -> Bool {
+  @tram < next.tram or (@tram == next.tram and (@end == next.start or @end.time < next.start.time))
+}
+
 // One minute of one tram's day, named by the time when it begins.
 pub data TramMinute { tram: Int, time: Int }
 
@@ -24,9 +35,15 @@ pub spec fn times_covered(pieces: [Piece], minute: TramMinute) -> Int {
   pieces.count(piece => piece.covers(minute))
 }
 
-// Says whether the piece's tram really is at those stops at those times.
+// Says whether the piece is made of whole legs, with no gap between them.
 pub spec fn Piece.follows(self, legs: [Piece]) -> Bool {
-  calls_at(legs, @tram, @start) and calls_at(legs, @tram, @end)
+  calls_at(legs, @tram, @start)
+    and calls_at(legs, @tram, @end)
+    and every time in @start.time..@end.time { is_running(legs, @tram, time) }
+}
+
+spec fn is_running(legs: [Piece], tram: Size, time: Int) -> Bool {
+  any leg in legs { leg.tram == tram and leg.start.time <= time < leg.end.time }
 }
 
 spec fn calls_at(legs: [Piece], tram: Size, point: Point) -> Bool {
@@ -89,6 +106,9 @@ fn split(legs: [Piece], pieces: [Piece], time: Int) -> (List<Piece>, List<Piece>
 pub fn legs_of(legs: [Piece], piece: Piece) -> List<Piece> {
   claim every minute: TramMinute { times_covered(result, minute) == Int(piece.covers(minute)) }
   claim if piece.follows(legs) { all_follow(result, legs) }
+  claim if piece.follows(legs) and in_order(legs) {
+    every part in result { legs.has(part) }
+  }
 
   var parts = List<Piece>(), rest = piece
   while next_cut(legs, rest, rest.start.time + 1) is some(point) {
@@ -97,18 +117,43 @@ pub fn legs_of(legs: [Piece], piece: Piece) -> List<Piece> {
     }
 
     invariant if piece.follows(legs) { all_follow(parts, legs) and rest.follows(legs) }
+    invariant if piece.follows(legs) and in_order(legs) {
+      every part in parts { legs.has(part) }
+    }
 
-    parts.push(Piece { ..rest, end: point })
+    part = Piece { ..rest, end: point }
+    proof uncut_piece_is_a_leg(legs, part)
+    parts.push(part)
     rest = Piece { ..rest, start: point }
   }
 
+  proof uncut_piece_is_a_leg(legs, rest)
   parts + [rest]
+}
+
+spec fn has_no_leg_start(legs: [Piece], tram: Size, from: Int, until: Int) -> Bool {
+  every leg in legs { not (leg.tram == tram and from <= leg.start.time < until) }
+}
+
+proof fn uncut_piece_is_a_leg(legs: [Piece], piece: Piece) {
+  spec is_uncut = has_no_leg_start(legs, piece.tram, piece.start.time + 1, piece.end.time)
+
+  claim if in_order(legs) and piece.follows(legs) and is_uncut { legs.has(piece) }
+
+  if in_order(legs) and piece.follows(legs) and is_uncut {
+    prove is_running(legs, piece.tram, piece.start.time)
+    prove is_running(legs, piece.tram, piece.end.time - 1)
+  }
 }
 
 // Finds the first point inside a piece, at or after a time, where it can be cut.
 fn next_cut(legs: [Piece], piece: Piece, time: Int) -> Point? {
   claim if result is some(point) {
     piece.start.time < point.time < piece.end.time and calls_at(legs, piece.tram, point)
+  }
+
+  claim if in_order(legs) and time > piece.start.time {
+    has_no_leg_start(legs, piece.tram, time, result?.time else piece.end.time)
   }
 
   if time >= piece.end.time { return none }
@@ -119,6 +164,12 @@ fn next_cut(legs: [Piece], piece: Piece, time: Int) -> Point? {
 
 // Returns the position of a tram's first leg that starts at or after a time, or where it would be.
 pub fn first_leg_from(legs: [Piece], tram: Size, time: Int) -> Size {
+  claim if in_order(legs) {
+    every at, leg in legs {
+      (at < result) == (leg.tram < tram or (leg.tram == tram and leg.start.time < time))
+    }
+  }
+
   legs.partition_point(leg => leg.tram < tram or (leg.tram == tram and leg.start.time < time))
 }
 

@@ -1,8 +1,8 @@
 // Planning a day's duties.
 import ./cutting { cut }
-import ./depot { Depot }
-import ./joining { Draft, drafts_follow, join, times_drafted }
-import ./legal { has_relief_ends, is_legal, keeps_rules }
+import ./depot { Depot, Terms }
+import ./joining { Draft, are_broken_up, break_up_illegal, drafts_follow, join, times_drafted }
+import ./legal { changes_at_relief_stops, has_relief_ends, is_legal, keeps_rules }
 import ./network { Network, needs_driver }
 import ./pay { minutes_owed, minutes_worked, paid_minutes }
 import ./pieces { Piece, TramMinute, all_follow, times_covered }
@@ -26,7 +26,23 @@ pub spec fn Roster.times_listed(self, minute: TramMinute) -> Int {
 }
 
 pub spec fn Roster.is_sound(self, network: Network) -> Bool {
-  every duty in @duties { duty.is_sound(network) }
+  (every duty in @duties { duty.is_sound(network) })
+    and every work in @uncovered { work.is_justified(network) }
+}
+
+// Uncovered work is one leg, which isn't a legal duty by itself, and its reason is true.
+pub spec fn Uncovered.is_justified(self, network: Network) -> Bool {
+  network.legs.has(@piece) and not keeps_rules(network, [@piece]) and match @reason {
+    :no_relief_stop => not changes_at_relief_stops(network, [@piece])
+    :too_long => is_over_a_limit(network.terms, @piece.end.time - @piece.start.time)
+    :no_duty_found => true
+  }
+}
+
+pub spec fn is_over_a_limit(terms: Terms, minutes: Int) -> Bool {
+  minutes > terms.max_continuous_driving
+    or minutes > terms.max_without_meal
+    or minutes > terms.max_span
 }
 
 pub spec fn Duty.is_sound(self, network: Network) -> Bool {
@@ -57,8 +73,8 @@ pub fn plan(network: Network, effort: Effort = Effort {}) -> Roster {
     }
   }
 
-  drafts = improve(network, join(network, cut(network, workable)), effort)
-  roster.add(network, drafts)
+  drafts = break_up_illegal(network, join(network, cut(network, workable)))
+  roster.add(network, improve(network, drafts, effort))
   roster.sort(network)
   roster
 }
@@ -72,8 +88,26 @@ pub proof fn each_minute_is_listed_once(depot: Depot, effort: Effort, minute: Tr
   }
 }
 
+// Nothing else could stop a planner from listing all of its work as uncovered.
+pub proof fn a_leg_that_one_driver_could_work_is_driven(
+  network: Network,
+  effort: Effort,
+  leg: Piece,
+  minute: TramMinute,
+) {
+  require network.legs.has(leg), keeps_rules(network, [leg]), leg.covers(minute)
+
+  claim if plan(network, effort) returns roster {
+    any duty in roster.duties { times_covered(duty.pieces, minute) > 0 }
+  }
+}
+
 // Says why no duty at all could include this leg, if that's plain from the leg alone.
 fn why_impossible(network: Network, leg: Piece) -> Reason? {
+  claim if result is some(reason) and network.legs.has(leg) {
+    Uncovered { piece: leg, reason }.is_justified(network)
+  }
+
   if not has_relief_ends(network, leg) { return :no_relief_stop }
   terms = network.terms
   longest = min(terms.max_continuous_driving, min(terms.max_without_meal, terms.max_span))
@@ -81,22 +115,20 @@ fn why_impossible(network: Network, leg: Piece) -> Reason? {
 }
 
 fn Roster.add(edit self, network: Network, drafts: [Draft]) {
+  spec are_ready = drafts_follow(drafts, network.legs) and are_broken_up(network, drafts)
+
   claim every minute: TramMinute {
     @times_listed(minute) == (old self).times_listed(minute) + times_drafted(drafts, minute)
   }
 
-  claim if (old self).is_sound(network) and drafts_follow(drafts, network.legs) {
-    @is_sound(network)
-  }
+  claim if (old self).is_sound(network) and are_ready { @is_sound(network) }
 
   for at, draft in drafts {
     invariant every minute: TramMinute {
       @times_listed(minute) == (old self).times_listed(minute) + times_drafted(drafts[..at], minute)
     }
 
-    invariant if (old self).is_sound(network) and drafts_follow(drafts, network.legs) {
-      @is_sound(network)
-    }
+    invariant if (old self).is_sound(network) and are_ready { @is_sound(network) }
 
     if is_legal(network, draft) {
       @duties.push(Duty { pieces: draft, paid_minutes: paid_minutes(network, draft) })

@@ -1,7 +1,7 @@
 // The last stage of planning: improving the duties by swapping pieces between them. It's simulated
 // annealing, which accepts some swaps that cost a little, and fewer of them as it goes on.
 import random
-import ./joining { Draft, break_up_illegal, is_regrouping }
+import ./joining { Draft, are_broken_up, break_up_illegal, drafts_follow, is_regrouping }
 import ./legal { is_legal }
 import ./network { Network }
 import ./pay { paid_minutes }
@@ -34,6 +34,9 @@ const uncovered_weight = 1_000_000.0
 pub fn improve(network: Network, take drafts: List<Draft>, effort: Effort) -> List<Draft> {
   claim is_regrouping(old drafts, result, network.legs)
   claim total_cost(network, result) <= total_cost(network, old drafts)
+  claim if drafts_follow(old drafts, network.legs) and are_broken_up(network, old drafts) {
+    are_broken_up(network, result)
+  }
 
   var search = Search(network, drafts, effort.seed)
   var best = drafts, best_cost = total_cost(network, best)
