@@ -6,7 +6,7 @@ import ./legal { changes_at_relief_stops, has_relief_ends, is_legal, keeps_rules
 import ./network { Network, needs_driver }
 import ./pay { minutes_owed, minutes_worked, paid_minutes }
 import ./pieces { Piece, TramMinute, all_follow, times_covered }
-import ./swapping { Effort, improve }
+import ./swapping { Effort, Outcome, improve, outcome_of }
 
 // Duties are in order of signing on, and uncovered work is by tram and then by time.
 pub data Roster { duties: List<Duty>, uncovered: List<Uncovered> }
@@ -52,12 +52,49 @@ pub spec fn Duty.is_sound(self, network: Network) -> Bool {
     and @paid_minutes >= minutes_worked(network, @pieces, @pieces.size)
 }
 
+pub spec fn Roster.outcome(self) -> Outcome {
+  Outcome {
+    uncovered: @uncovered.sum(work => work.piece.end.time - work.piece.start.time),
+    duties: @duties.size,
+    paid_minutes: @duties.sum(duty => duty.paid_minutes),
+    pieces: @duties.sum(duty => duty.pieces.size),
+  }
+}
+
 pub fn plan(network: Network, effort: Effort = Effort {}) -> Roster {
   claim every minute: TramMinute {
     result.times_listed(minute) == times_covered(network.legs, minute)
   }
 
   claim result.is_sound(network)
+  claim begin_plan(network) returns _
+  claim if begin_plan(network) returns start {
+    result.outcome().is_no_worse_than(start.outcome(network))
+      and (effort.rounds > 0 or result.outcome() == start.outcome(network))
+  }
+
+  first = begin_plan(network)
+  var roster = first.roster
+  roster.add(network, improve(network, first.drafts, effort))
+  roster.sort(network)
+  roster
+}
+
+// A plan before any swapping. Its roster has only the legs that no duty could include.
+type Start { roster: Roster, drafts: List<Draft> }
+
+spec fn Start.outcome(self, network: Network) -> Outcome {
+  @roster.outcome().plus(outcome_of(network, @drafts))
+}
+
+fn begin_plan(network: Network) -> Start {
+  claim every minute: TramMinute {
+    result.roster.times_listed(minute) + times_drafted(result.drafts, minute)
+      == times_covered(network.legs, minute)
+  }
+
+  claim result.roster.is_sound(network)
+  claim drafts_follow(result.drafts, network.legs) and are_broken_up(network, result.drafts)
 
   var roster = Roster { duties: [], uncovered: [] }, workable = List<Piece>()
   for at, leg in network.legs {
@@ -73,10 +110,7 @@ pub fn plan(network: Network, effort: Effort = Effort {}) -> Roster {
     }
   }
 
-  drafts = break_up_illegal(network, join(network, cut(network, workable)))
-  roster.add(network, improve(network, drafts, effort))
-  roster.sort(network)
-  roster
+  Start { roster, drafts: break_up_illegal(network, join(network, cut(network, workable))) }
 }
 
 // The first rule in full, from what the depot supplied to the roster.
@@ -84,6 +118,15 @@ pub proof fn each_minute_is_listed_once(depot: Depot, effort: Effort, minute: Tr
   claim if Network(depot) returns network {
     if plan(network, effort) returns roster {
       roster.times_listed(minute) == if needs_driver(depot, minute) { 1 } else { 0 }
+    }
+  }
+}
+
+// With no rounds, `plan` gives the roster from before any swapping.
+pub proof fn swapping_never_makes_the_roster_worse(network: Network, effort: Effort) {
+  claim if plan(network, effort) returns swapped {
+    if plan(network, Effort { rounds: 0 }) returns unswapped {
+      swapped.outcome().is_no_worse_than(unswapped.outcome())
     }
   }
 }
@@ -122,6 +165,7 @@ fn Roster.add(edit self, network: Network, drafts: [Draft]) {
   }
 
   claim if (old self).is_sound(network) and are_ready { @is_sound(network) }
+  claim @outcome() == (old self).outcome().plus(outcome_of(network, drafts))
 
   for at, draft in drafts {
     invariant every minute: TramMinute {
@@ -129,6 +173,8 @@ fn Roster.add(edit self, network: Network, drafts: [Draft]) {
     }
 
     invariant if (old self).is_sound(network) and are_ready { @is_sound(network) }
+
+    invariant @outcome() == (old self).outcome().plus(outcome_of(network, drafts[..at]))
 
     if is_legal(network, draft) {
       @duties.push(Duty { pieces: draft, paid_minutes: paid_minutes(network, draft) })
@@ -141,6 +187,7 @@ fn Roster.add(edit self, network: Network, drafts: [Draft]) {
 fn Roster.sort(edit self, network: Network) {
   claim every minute: TramMinute { @times_listed(minute) == (old self).times_listed(minute) }
   claim if (old self).is_sound(network) { @is_sound(network) }
+  claim @outcome() == (old self).outcome()
 
   @duties.sort_by(duty => legal.sign_on_time(network, duty.pieces[0]))
   @uncovered.sort_by(work => (work.piece.tram, work.piece.start.time))

@@ -2,10 +2,10 @@
 // annealing, which accepts some swaps that cost a little, and fewer of them as it goes on.
 import random
 import ./joining { Draft, are_broken_up, break_up_illegal, drafts_follow, is_regrouping }
-import ./legal { is_legal }
+import ./legal { is_legal, keeps_rules }
 import ./network { Network }
-import ./pay { paid_minutes }
-import ./pieces { Piece, exchange, first_leg_from }
+import ./pay { minutes_owed, paid_minutes }
+import ./pieces { Piece, driving_minutes, exchange, first_leg_from }
 
 pub const default_rounds = 200
 
@@ -20,6 +20,53 @@ pub Cost is Ordered
 
 const piece_charge = 10
 
+// What a roster is judged by, for claims. The search's own `Cost` is proved to agree with it.
+pub spec data Outcome { uncovered: Int, duties: Int, paid_minutes: Int, pieces: Int }
+
+// Uncovered work comes first, then duties, and then paid time with ten minutes for each piece.
+pub spec fn Outcome.is_no_worse_than(self, other: Outcome) -> Bool {
+  if @uncovered != other.uncovered { return @uncovered < other.uncovered }
+  if @duties != other.duties { return @duties < other.duties }
+  @paid_minutes + 10 * @pieces <= other.paid_minutes + 10 * other.pieces
+}
+
+pub spec fn Outcome.plus(self, other: Outcome) -> Outcome {
+  Outcome {
+    uncovered: @uncovered + other.uncovered,
+    duties: @duties + other.duties,
+    paid_minutes: @paid_minutes + other.paid_minutes,
+    pieces: @pieces + other.pieces,
+  }
+}
+
+pub spec fn outcome_of(network: Network, drafts: [Draft]) -> Outcome {
+  Outcome {
+    uncovered: drafts.sum(draft => draft_outcome(network, draft).uncovered),
+    duties: drafts.sum(draft => draft_outcome(network, draft).duties),
+    paid_minutes: drafts.sum(draft => draft_outcome(network, draft).paid_minutes),
+    pieces: drafts.sum(draft => draft_outcome(network, draft).pieces),
+  }
+}
+
+spec fn draft_outcome(network: Network, draft: [Piece]) -> Outcome {
+  if not keeps_rules(network, draft) {
+    return Outcome { uncovered: driving_minutes(draft), duties: 0, paid_minutes: 0, pieces: 0 }
+  }
+
+  Outcome {
+    uncovered: 0,
+    duties: 1,
+    paid_minutes: minutes_owed(network, draft),
+    pieces: draft.size,
+  }
+}
+
+spec fn Cost.measures(self, outcome: Outcome) -> Bool {
+  @uncovered == outcome.uncovered
+    and @duties == outcome.duties
+    and @minutes == outcome.paid_minutes + piece_charge * outcome.pieces
+}
+
 // Each round tries this many swaps for every draft.
 const tries_per_round = 100
 
@@ -33,7 +80,8 @@ const uncovered_weight = 1_000_000.0
 // Returns the cheapest drafts that any round ended with, once the illegal ones are broken up.
 pub fn improve(network: Network, take drafts: List<Draft>, effort: Effort) -> List<Draft> {
   claim is_regrouping(old drafts, result, network.legs)
-  claim total_cost(network, result) <= total_cost(network, old drafts)
+  claim outcome_of(network, result).is_no_worse_than(outcome_of(network, old drafts))
+  claim if effort.rounds == 0 { result == old drafts }
   claim if drafts_follow(old drafts, network.legs) and are_broken_up(network, old drafts) {
     are_broken_up(network, result)
   }
@@ -42,8 +90,8 @@ pub fn improve(network: Network, take drafts: List<Draft>, effort: Effort) -> Li
   var best = drafts, best_cost = total_cost(network, best)
   for round in 0..effort.rounds {
     invariant is_regrouping(old drafts, search.drafts, network.legs)
-    invariant best_cost == total_cost(network, best)
-      and best_cost <= total_cost(network, old drafts)
+    invariant best_cost.measures(outcome_of(network, best))
+    invariant outcome_of(network, best).is_no_worse_than(outcome_of(network, old drafts))
 
     progress = F64(round + 1) / F64(effort.rounds)
     temperature = first_temperature * (last_temperature / first_temperature).pow(progress)
@@ -57,6 +105,8 @@ pub fn improve(network: Network, take drafts: List<Draft>, effort: Effort) -> Li
 }
 
 pub fn total_cost(network: Network, drafts: [Draft]) -> Cost {
+  claim result.measures(outcome_of(network, drafts))
+
   costs = drafts.map(draft => cost_of(network, draft))
   Cost {
     uncovered: costs.sum(cost => cost.uncovered),
@@ -66,6 +116,8 @@ pub fn total_cost(network: Network, drafts: [Draft]) -> Cost {
 }
 
 fn cost_of(network: Network, draft: [Piece]) -> Cost {
+  claim result.measures(draft_outcome(network, draft))
+
   if not is_legal(network, draft) {
     return Cost { uncovered: draft.sum(piece => piece.minutes()) }
   }
