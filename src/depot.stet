@@ -36,3 +36,36 @@ pub Depot is Json { name as "depot" }
 
 // Unknown fields are refused, since a misspelled term would otherwise take its default.
 pub fn Depot.from_json(source: [u8]) -> Depot { json.decode_strict<Depot>(source) }
+
+// The rest says what a depot's lists mean, for claims. It uses none of the planner's tables.
+
+pub spec fn Depot.is_relief(self, stop: Str) -> Bool { stop == @name or @relief_stops.has(stop) }
+
+// With no walk listed either way, a driver goes by way of the depot.
+pub spec fn Depot.walking_time(self, from: Str, to: Str) -> Int {
+  if @direct_walk(from, to) is some(minutes) { return minutes }
+  (@direct_walk(from, @name) else 0) + (@direct_walk(@name, to) else 0)
+}
+
+pub spec fn Depot.direct_walk(self, from: Str, to: Str) -> Minutes? {
+  if from == to { return 0 }
+  listed_walk(@walks, from, to) else listed_walk(@walks, to, from)
+}
+
+pub spec fn listed_walk(walks: [Walk], from: Str, to: Str) -> Minutes? {
+  at = try walks.find_where(walk => walk.from == from and walk.to == to)
+  walks[at].minutes
+}
+
+// Says whether the walks give exactly one time between any two relief stops.
+pub spec fn Depot.has_sound_walks(self) -> Bool {
+  (every walk in @walks { @is_sound_walk(walk) })
+    and every stop in @relief_stops { @direct_walk(stop, @name) is not none }
+}
+
+pub spec fn Depot.is_sound_walk(self, walk: Walk) -> Bool {
+  @is_relief(walk.from)
+    and @is_relief(walk.to)
+    and (walk.from != walk.to or walk.minutes == 0)
+    and listed_walk(@walks, walk.from, walk.to) == walk.minutes
+}

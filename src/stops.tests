@@ -1,4 +1,4 @@
-import ./depot { Terms, Walk }
+import ./depot { Terms }
 
 // The relief stops are Depot, North and South, which get the numbers 0, 1 and 2.
 fn stops_with(walks: [(Str, Str, Minutes)]) -> Stops {
