@@ -41,6 +41,25 @@ pub fn Depot.from_json(source: [u8]) -> Depot { json.decode_strict<Depot>(source
 
 pub spec fn Depot.is_relief(self, stop: Str) -> Bool { stop == @name or @relief_stops.has(stop) }
 
+pub spec fn Tram.calls_at(self, time: Int, stop: Str) -> Bool {
+  any working in @workings {
+    any call in working { call.time.minutes == time and call.stop == stop }
+  }
+}
+
+// Says whether a tram calls at a relief stop at this time, on any of these workings.
+pub spec fn Depot.has_relief_call(self, workings: [Working], time: Int) -> Bool {
+  any working in workings {
+    any call in working { call.time.minutes == time and @is_relief(call.stop) }
+  }
+}
+
+pub spec fn Depot.has_distinct_trams(self) -> Bool {
+  every later, tram in @trams {
+    every earlier in 0..later { @trams[earlier].name != tram.name }
+  }
+}
+
 // With no walk listed either way, a driver goes by way of the depot.
 pub spec fn Depot.walking_time(self, from: Str, to: Str) -> Int {
   if @direct_walk(from, to) is some(minutes) { return minutes }

@@ -5,6 +5,8 @@ import ./pieces { Piece, Point, TramMinute, in_order, times_covered }
 import ./stops { Stops }
 
 pub type Network {
+  // What the depot supplied, so that claims can speak of it.
+  pub readonly depot: ProofOnly<Depot>,
   pub readonly stops: Stops,
   pub readonly terms: Terms,
   pub readonly tram_names: List<Text>,
@@ -12,7 +14,23 @@ pub type Network {
   // since it passes no relief stop on the way.
   pub readonly legs: List<Piece>,
 }
-  claim in_order(@legs)
+  claim @stops.are_those_of(@depot) and @terms == @depot.terms
+  claim @tram_names == @depot.trams.map(tram => tram.name) and @depot.has_distinct_trams()
+  claim in_order(@legs) and every leg in @legs { is_leg_of(@depot, @stops, leg) }
+
+// A leg runs from one of its tram's calls to another, and passes no relief stop between them.
+pub spec fn is_leg_of(depot: Depot, stops: Stops, leg: Piece) -> Bool {
+  tram = depot.trams.get(leg.tram) else return false
+  is_call_of(tram, stops, leg.start)
+    and is_call_of(tram, stops, leg.end)
+    and every time in leg.start.time + 1..leg.end.time {
+      not depot.has_relief_call(tram.workings, time)
+    }
+}
+
+pub spec fn is_call_of(tram: Tram, stops: Stops, point: Point) -> Bool {
+  point.stop < stops.names.size and tram.calls_at(point.time, stops.names[point.stop])
+}
 
 pub type TramProblem =
   | listed_twice(tram: Text)
@@ -52,6 +70,7 @@ spec fn is_out_for(depot: Depot, tram: Tram, at: Int, time: Int) -> Bool {
 spec fn end_time(working: Working) -> Int { working[working.size - 1].time.minutes }
 
 pub fn Network.new(depot: Depot) -> Network {
+  claim if succeeds { result.depot == depot }
   claim if succeeds {
     every minute: TramMinute {
       times_covered(result.legs, minute) == Int(needs_driver(depot, minute))
@@ -65,20 +84,32 @@ pub fn Network.new(depot: Depot) -> Network {
       times_covered(legs, minute) == Int(minute.tram < number and needs_driver(depot, minute))
     }
 
-    invariant in_order(legs) and every leg in legs { leg.tram < number }
+    invariant in_order(legs)
+      and every leg in legs { leg.tram < number and is_leg_of(depot, stops, leg) }
+    invariant every later in 0..number {
+      names.has(depot.trams[later].name)
+        and every earlier in 0..later { depot.trams[earlier].name != depot.trams[later].name }
+    }
 
     if names.has(tram.name) { fail TramProblem.listed_twice(tram.name) }
     names.add(tram.name)
     legs.append(tram_legs(depot, stops, number))
   }
 
-  Network { stops, terms: depot.terms, tram_names: depot.trams.map(tram => tram.name), legs }
+  Network {
+    depot: proof_only(depot),
+    stops,
+    terms: depot.terms,
+    tram_names: depot.trams.map(tram => tram.name),
+    legs,
+  }
 }
 
 // Joins a tram's workings into runs, which are the spells between its stays in the depot, and
 // divides each run into legs.
 fn tram_legs(depot: Depot, stops: Stops, number: Size) -> List<Piece> {
   require number < depot.trams.size
+  proved require stops.are_those_of(depot)
 
   claim if succeeds {
     every minute: TramMinute {
@@ -87,7 +118,7 @@ fn tram_legs(depot: Depot, stops: Stops, number: Size) -> List<Piece> {
   }
 
   claim if succeeds {
-    in_order(result) and every leg in result { leg.tram == number }
+    in_order(result) and every leg in result { leg.tram == number and is_leg_of(depot, stops, leg) }
   }
 
   tram = depot.trams[number]
@@ -112,6 +143,17 @@ fn tram_legs(depot: Depot, stops: Stops, number: Size) -> List<Piece> {
 
     invariant in_order(legs)
       and every leg in legs { leg.tram == number and leg.end.time < run[0].time }
+
+    invariant runs_forward(run) and every point in run { is_call_of(tram, stops, point) }
+    invariant every leg in legs {
+      is_call_of(tram, stops, leg.start) and is_call_of(tram, stops, leg.end)
+    }
+
+    invariant every time: Int {
+      if depot.has_relief_call(tram.workings[..at], time) {
+        not is_inside_any(legs, time) and (time < run[0].time or has_relief_point(stops, run, time))
+      }
+    }
 
     points = points_of(stops, tram, working)
     if run.last() is some(last) {
@@ -139,6 +181,12 @@ fn points_of(stops: Stops, tram: Tram, working: Working) -> List<Point> {
       and every at, point in result { point.time == working[at].time.minutes }
   }
 
+  claim if succeeds {
+    runs_forward(result) and every at, point in result {
+      point.stop < stops.names.size and stops.names[point.stop] == working[at].stop
+    }
+  }
+
   var points = List<Point>()
   for at, call in working {
     time = Minutes.of(call.time.minutes) else fail TramProblem.outside_day(tram.name, call.time)
@@ -158,6 +206,20 @@ spec fn is_during(tram: Size, run: [Point], minute: TramMinute) -> Bool {
   minute.tram == tram and run.size > 0 and run[0].time <= minute.time < run[run.size - 1].time
 }
 
+spec fn runs_forward(run: [Point]) -> Bool {
+  every later, point in run {
+    every earlier in 0..later { run[earlier].time <= point.time }
+  }
+}
+
+spec fn has_relief_point(stops: Stops, run: [Point], time: Int) -> Bool {
+  any point in run { point.time == time and stops.is_relief(point.stop) }
+}
+
+spec fn is_inside_any(legs: [Piece], time: Int) -> Bool {
+  any leg in legs { leg.start.time < time < leg.end.time }
+}
+
 // Divides a run at its relief stops. Of several in the same minute, only the first is used.
 fn run_legs(stops: Stops, tram: Size, run: [Point]) -> List<Piece> {
   claim every minute: TramMinute {
@@ -169,9 +231,16 @@ fn run_legs(stops: Stops, tram: Size, run: [Point]) -> List<Piece> {
     leg.tram == tram and run[0].time <= leg.start.time and leg.end.time <= run[run.size - 1].time
   }
 
+  claim every leg in result { run.has(leg.start) and run.has(leg.end) }
+  claim if runs_forward(run) {
+    every point in run {
+      not stops.is_relief(point.stop) or not is_inside_any(result, point.time)
+    }
+  }
+
   end = run.last() else return []
   var legs = List<Piece>(), start = run[0]
-  for point in run {
+  for at, point in run {
     invariant start.time == run[0].time or run[0].time < start.time < end.time
     invariant every minute: TramMinute {
       times_covered(legs, minute)
@@ -183,6 +252,14 @@ fn run_legs(stops: Stops, tram: Size, run: [Point]) -> List<Piece> {
       leg.tram == tram
         and run[0].time <= leg.start.time
         and (leg.end == start or leg.end.time < start.time)
+    }
+
+    invariant run.has(start) and every leg in legs { run.has(leg.start) and run.has(leg.end) }
+    invariant if runs_forward(run) {
+      (every later in run[at..] { start.time <= later.time }) and every done in run[..at] {
+        not stops.is_relief(done.stop)
+          or (not is_inside_any(legs, done.time) and not start.time < done.time < end.time)
+      }
     }
 
     if stops.is_relief(point.stop) and start.time < point.time < end.time {

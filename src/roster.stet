@@ -143,6 +143,26 @@ pub proof fn a_leg_that_one_driver_could_work_is_driven(
   claim if plan(network, effort) returns roster {
     any duty in roster.duties { times_covered(duty.pieces, minute) > 0 }
   }
+
+  if plan(network, effort) returns roster { is_driven_if_legal_alone(network, roster, leg, minute) }
+}
+
+proof fn is_driven_if_legal_alone(
+  network: Network,
+  roster: Roster,
+  leg: Piece,
+  minute: TramMinute,
+) {
+  require network.legs.has(leg), keeps_rules(network, [leg]), leg.covers(minute)
+  require roster.is_sound(network),
+    roster.times_listed(minute) == times_covered(network.legs, minute)
+
+  claim any duty in roster.duties { times_covered(duty.pieces, minute) > 0 }
+
+  prove every other in network.legs { other == leg or not other.covers(minute) }
+  prove every work in roster.uncovered { not work.piece.covers(minute) }
+  prove times_covered(network.legs, minute) > 0
+  prove roster.duties.sum(duty => times_covered(duty.pieces, minute)) > 0
 }
 
 // Says why no duty at all could include this leg, if that's plain from the leg alone.
