@@ -1,6 +1,6 @@
 // What the depot supplies, as it's written. network.stet checks that it makes sense.
 import json { Json }
-import ./clock { Minutes, Time }
+import ./clock { Minutes, Time, last_minute }
 
 pub data Depot {
   // The stop where drivers sign on and off, and trams are stabled. It's always a relief stop.
@@ -52,6 +52,29 @@ pub spec fn Depot.has_relief_call(self, workings: [Working], time: Int) -> Bool 
   any working in workings {
     any call in working { call.time.minutes == time and @is_relief(call.stop) }
   }
+}
+
+// Says whether the depot has to be accepted. Any other has to be refused.
+pub spec fn Depot.is_sound(self) -> Bool {
+  @has_sound_walks() and @has_distinct_trams() and every tram in @trams { tram.is_sound() }
+}
+
+pub spec fn Tram.is_sound(self) -> Bool {
+  every at, working in @workings {
+    has_sound_times(working) and (at == 0 or carries_on(@workings[at - 1], working))
+  }
+}
+
+pub spec fn has_sound_times(calls: [Call]) -> Bool {
+  every at, call in calls {
+    0 <= call.time.minutes <= last_minute
+      and (at == 0 or calls[at - 1].time.minutes <= call.time.minutes)
+  }
+}
+
+pub spec fn carries_on(working: Working, next: Working) -> Bool {
+  last = working[working.size - 1]
+  last.stop == next[0].stop and last.time.minutes <= next[0].time.minutes
 }
 
 pub spec fn Depot.has_distinct_trams(self) -> Bool {

@@ -1,6 +1,6 @@
 // A depot's day, checked and ready to plan.
 import ./clock { Minutes, Time }
-import ./depot { Depot, Terms, Tram, Working }
+import ./depot { Depot, Terms, Tram, Working, carries_on, has_sound_times }
 import ./pieces { Piece, Point, TramMinute, in_order, times_covered }
 import ./stops { Stops }
 
@@ -70,6 +70,7 @@ spec fn is_out_for(depot: Depot, tram: Tram, at: Int, time: Int) -> Bool {
 spec fn end_time(working: Working) -> Int { working[working.size - 1].time.minutes }
 
 pub fn Network.new(depot: Depot) -> Network {
+  claim succeeds == depot.is_sound()
   claim if succeeds { result.depot == depot }
   claim if succeeds {
     every minute: TramMinute {
@@ -91,6 +92,12 @@ pub fn Network.new(depot: Depot) -> Network {
         and every earlier in 0..later { depot.trams[earlier].name != depot.trams[later].name }
     }
 
+    invariant every name in names {
+      any done in 0..number { depot.trams[done].name == name }
+    }
+
+    invariant every done in 0..number { depot.trams[done].is_sound() }
+
     if names.has(tram.name) { fail TramProblem.listed_twice(tram.name) }
     names.add(tram.name)
     legs.append(tram_legs(depot, stops, number))
@@ -111,6 +118,7 @@ fn tram_legs(depot: Depot, stops: Stops, number: Size) -> List<Piece> {
   require number < depot.trams.size
   proved require stops.are_those_of(depot)
 
+  claim succeeds == depot.trams[number].is_sound()
   claim if succeeds {
     every minute: TramMinute {
       times_covered(result, minute) == Int(minute.tram == number and needs_driver(depot, minute))
@@ -155,6 +163,14 @@ fn tram_legs(depot: Depot, stops: Stops, number: Size) -> List<Piece> {
       }
     }
 
+    invariant every done, calls in tram.workings[..at] {
+      has_sound_times(calls) and (done == 0 or carries_on(tram.workings[done - 1], calls))
+    }
+
+    invariant at == 0
+      or stops.names[run[run.size - 1].stop]
+        == tram.workings[at - 1][tram.workings[at - 1].size - 1].stop
+
     points = points_of(stops, tram, working)
     if run.last() is some(last) {
       check_order(tram, Time { minutes: last.time }, working[0].time)
@@ -175,6 +191,7 @@ fn tram_legs(depot: Depot, stops: Stops, number: Size) -> List<Piece> {
 }
 
 fn points_of(stops: Stops, tram: Tram, working: Working) -> List<Point> {
+  claim succeeds == has_sound_times(working)
   claim if succeeds {
     result.size == working.size
       and result[0].time <= result[result.size - 1].time
