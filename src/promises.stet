@@ -1,0 +1,54 @@
+// What a report promises, for claims. It's stated of the cards and of what the depot supplied, and
+// uses none of the planner's rules or tables, so that a slip in those can't hide here too.
+import ./cards { Card, Step }
+import ./depot { Depot }
+
+pub spec fn is_true_card(depot: Depot, card: Card) -> Bool { is_whole_duty(depot, card.steps) }
+
+// The steps take a driver from signing on to signing off, with no jump in time or place.
+pub spec fn is_whole_duty(depot: Depot, steps: [Step]) -> Bool {
+  is_duty_so_far(depot, steps) and steps[steps.size - 1].activity is :sign_off
+}
+
+pub spec fn is_duty_so_far(depot: Depot, steps: [Step]) -> Bool {
+  steps.size > 0
+    and steps[0].activity is :sign_on
+    and (every step in steps { is_true_step(depot, step) })
+    and every at in 1..steps.size { may_follow(steps[at - 1], steps[at]) }
+}
+
+// A break lasts until the next tram, so a meal can't be shown as two waits.
+pub spec fn may_follow(step: Step, next: Step) -> Bool {
+  step.end == next.start
+    and step.to == next.from
+    and step.activity is not :sign_off
+    and next.activity is not :sign_on
+    and (step.activity is not :meal | :wait or next.activity is :drive)
+}
+
+pub spec fn is_true_step(depot: Depot, step: Step) -> Bool {
+  terms = depot.terms
+  stays = step.from == step.to
+  depot.is_relief(step.from)
+    and depot.is_relief(step.to)
+    and (step.tram is not none) == (step.activity is :drive)
+    and match step.activity {
+      :sign_on => stays and step.from == depot.name and minutes_of(step) == terms.sign_on
+      :sign_off => stays and step.from == depot.name and minutes_of(step) == terms.sign_off
+      :walk => not stays and minutes_of(step) == depot.walking_time(step.from, step.to)
+      :meal => stays and minutes_of(step) >= terms.min_meal
+      :wait => stays and 0 < minutes_of(step) < terms.min_meal
+      :drive => minutes_of(step) > 0 and meets_its_tram(depot, step)
+    }
+}
+
+// The tram that a step names is where the step says, when the driver takes it and leaves it.
+pub spec fn meets_its_tram(depot: Depot, step: Step) -> Bool {
+  any tram in depot.trams {
+    step.tram == tram.name
+      and tram.calls_at(step.start.minutes, step.from)
+      and tram.calls_at(step.end.minutes, step.to)
+  }
+}
+
+pub spec fn minutes_of(step: Step) -> Int { step.end.minutes - step.start.minutes }
