@@ -1,12 +1,18 @@
 // A roster as the depot reads it, with a card for each duty.
 import json { Json }
 import ./clock { Time }
-import ./legal { is_meal, keeps_rules, sign_on_time }
+import ./depot { Terms }
+import ./legal {
+  is_meal, keeps_rules, sign_on_time, spell_end, spell_start, has_meal_after, has_meal_between,
+}
 import ./network { Network, is_call_of }
-import ./pieces { Piece, all_follow }
+import ./pay { minutes_worked }
+import ./pieces { Piece, all_follow, driving_minutes }
 import ./promises { is_duty_so_far, is_true_card, is_whole_duty }
 import ./roster { Duty, Reason, Roster, Uncovered }
 import ./stops { Stop, depot_stop }
+
+part proofs/cards
 
 pub data Report { cards: List<Card>, uncovered: List<UncoveredWork> }
 
@@ -58,14 +64,17 @@ fn card_of(network: Network, duty: Duty, number: Int) -> Card {
 }
 
 fn steps_of(network: Network, pieces: [Piece]) -> List<Step> {
-  spec is_duty = keeps_rules(network, pieces) and all_follow(pieces, network.legs)
-
-  claim if is_duty { is_whole_duty(network.depot, result) }
+  claim if is_duty(network, pieces) {
+    is_whole_duty(network.depot, result)
+      and tally_of(network.terms, result).is_of_duty(network, pieces)
+  }
 
   var driver = Driver { time: sign_on_time(network, pieces[0]), stop: depot_stop }
   driver.stay(network, :sign_on, network.terms.sign_on)
   for at in 0..pieces.size {
-    invariant if is_duty { driver.has_worked(network, pieces, at) }
+    invariant if is_duty(network, pieces) {
+      driver.has_worked(network, pieces, at) and driver.tally(network).is_after(network, pieces, at)
+    }
 
     driver.work(network, pieces, at)
   }
@@ -78,40 +87,15 @@ fn steps_of(network: Network, pieces: [Piece]) -> List<Step> {
 // Follows a driver through a duty, so that each step begins when and where the last one ended.
 type Driver { time: Int, stop: Stop, steps: List<Step> = [] }
 
-// Says whether the steps are true, and end when and where the driver is now.
-spec fn Driver.is_on_duty(self, network: Network) -> Bool {
-  last = @steps.last() else return false
-  is_duty_so_far(network.depot, @steps)
-    and network.stops.is_relief(@stop)
-    and last.end.minutes == @time
-    and last.to == network.stops.names[@stop]
-}
-
-spec fn Driver.is_free(self) -> Bool {
-  @steps.last() is some(last) and last.activity is :sign_on | :walk | :drive
-}
-
-// Says whether the driver has just signed on and driven a duty's first `count` pieces.
-spec fn Driver.has_worked(self, network: Network, pieces: [Piece], count: Int) -> Bool {
-  require 0 <= count <= pieces.size and pieces.size > 0
-
-  @is_on_duty(network)
-    and @is_free()
-    and if count == 0 {
-      @stop == depot_stop and @time == legal.spell_start(network, pieces, 0) + network.terms.sign_on
-    } else {
-      @stop == pieces[count - 1].end.stop and @time == pieces[count - 1].end.time
-    }
-}
-
 // A driver walks to the next tram first, and spends what's left of the gap there.
 fn Driver.work(edit self, network: Network, pieces: [Piece], at: Size) {
   require at < pieces.size
 
-  spec is_duty = keeps_rules(network, pieces) and all_follow(pieces, network.legs)
+  spec is_ready = is_duty(network, pieces) and (old self).has_worked(network, pieces, at)
 
-  claim if is_duty and (old self).has_worked(network, pieces, at) {
-    @has_worked(network, pieces, at + 1)
+  claim if is_ready { @has_worked(network, pieces, at + 1) }
+  claim if is_ready and (old self).tally(network).is_after(network, pieces, at) {
+    @tally(network).is_after(network, pieces, at + 1)
   }
 
   piece = pieces[at]
@@ -122,15 +106,8 @@ fn Driver.work(edit self, network: Network, pieces: [Piece], at: Size) {
   }
 
   proof runs_between_calls(network, piece)
+  proof if is_duty(network, pieces) { spell_is_short(network, pieces, at) }
   @go(network, :drive, piece.minutes(), piece.end.stop, network.tram_names[piece.tram])
-}
-
-proof fn runs_between_calls(network: Network, piece: Piece) {
-  claim if piece.follows(network.legs) {
-    network.depot.trams.get(piece.tram) is some(tram)
-      and is_call_of(tram, network.stops, piece.start)
-      and is_call_of(tram, network.stops, piece.end)
-  }
 }
 
 fn Driver.stay(edit self, network: Network, activity: Activity, minutes: Int) {
@@ -138,13 +115,12 @@ fn Driver.stay(edit self, network: Network, activity: Activity, minutes: Int) {
 }
 
 fn Driver.walk_to(edit self, network: Network, stop: Stop) {
-  claim if (old self).is_on_duty(network)
-      and (old self).is_free()
-      and network.stops.is_relief(stop) {
-    @is_on_duty(network)
-      and @is_free()
+  claim if (old self).is_free(network) and network.stops.is_relief(stop) {
+    minutes = network.stops.walking_time(old @stop, stop)
+    @is_free(network)
       and @stop == stop
-      and @time == old @time + network.stops.walking_time(old @stop, stop)
+      and @time == old @time + minutes
+      and @tally(network) == (old self).tally(network).plus(network.terms, :walk, minutes)
   }
 
   if stop != @stop { @go(network, :walk, network.stops.walk(@stop, stop), stop) }
@@ -158,15 +134,19 @@ fn Driver.go(
   to: Stop,
   tram: Str? = none,
 ) {
-  @steps.push(Step {
+  claim @tally(network) == (old self).tally(network).plus(network.terms, activity, minutes)
+
+  step = Step {
     activity,
     tram,
     start: Time { minutes: @time },
     from: network.stops.name(@stop),
     end: Time { minutes: @time + minutes },
     to: network.stops.name(to),
-  })
+  }
 
+  proof one_more_step(network.terms, @steps, step)
+  @steps.push(step)
   @time += minutes
   @stop = to
 }

@@ -1,9 +1,16 @@
 // What a report promises, for claims. It's stated of the cards and of what the depot supplied, and
 // uses none of the planner's rules or tables, so that a slip in those can't hide here too.
 import ./cards { Card, Step }
-import ./depot { Depot }
+import ./depot { Depot, Terms }
 
-pub spec fn is_true_card(depot: Depot, card: Card) -> Bool { is_whole_duty(depot, card.steps) }
+pub spec fn is_true_card(depot: Depot, card: Card) -> Bool {
+  is_whole_duty(depot, card.steps)
+    and has_meals_in_time(depot.terms, card.steps)
+    and time_on_duty(card.steps) <= depot.terms.max_span
+    and card.paid_minutes == pay_for(depot.terms, card.steps)
+    and card.paid_minutes >= time_at_work(card.steps)
+    and card.driving_minutes == time_driving(card.steps)
+}
 
 // The steps take a driver from signing on to signing off, with no jump in time or place.
 pub spec fn is_whole_duty(depot: Depot, steps: [Step]) -> Bool {
@@ -52,3 +59,44 @@ pub spec fn meets_its_tram(depot: Depot, step: Step) -> Bool {
 }
 
 pub spec fn minutes_of(step: Step) -> Int { step.end.minutes - step.start.minutes }
+
+// Both limits hold at the end of every step.
+pub spec fn has_meals_in_time(terms: Terms, steps: [Step]) -> Bool {
+  every count in 0..=steps.size { since_meal(steps[..count]).is_within(terms) }
+}
+
+pub spec data Spell { driving: Int, on_duty: Int }
+
+pub spec fn Spell.is_within(self, terms: Terms) -> Bool {
+  @driving <= terms.max_continuous_driving and @on_duty <= terms.max_without_meal
+}
+
+// Adds up the steps after the last meal, or all of them if there's none.
+pub spec fn since_meal(steps: [Step]) -> Spell {
+  last = steps.last() else return Spell { driving: 0, on_duty: 0 }
+  if last.activity is :meal { return Spell { driving: 0, on_duty: 0 } }
+  before = since_meal(steps[..steps.size - 1])
+  Spell { driving: before.driving + driving_in(last), on_duty: before.on_duty + minutes_of(last) }
+}
+
+pub spec fn driving_in(step: Step) -> Int {
+  if step.activity is :drive { minutes_of(step) } else { 0 }
+}
+
+pub spec fn time_driving(steps: [Step]) -> Int { steps.sum(step => driving_in(step)) }
+
+// The driving, walking and signing on or off.
+pub spec fn time_at_work(steps: [Step]) -> Int {
+  steps.sum(step => if step.activity is :meal | :wait { 0 } else { minutes_of(step) })
+}
+
+// Since the steps leave no gaps, this is the span from signing on to signing off.
+pub spec fn time_on_duty(steps: [Step]) -> Int { steps.sum(step => minutes_of(step)) }
+
+pub spec fn has_meal(steps: [Step]) -> Bool {
+  any step in steps { step.activity is :meal }
+}
+
+pub spec fn pay_for(terms: Terms, steps: [Step]) -> Int {
+  max(time_on_duty(steps) - if has_meal(steps) { terms.min_meal } else { 0 }, terms.min_paid)
+}

@@ -1,0 +1,137 @@
+// The terms and lemmas that carry a duty's rules over to the steps on its card.
+part of cards
+
+spec fn is_duty(network: Network, pieces: [Piece]) -> Bool {
+  keeps_rules(network, pieces) and all_follow(pieces, network.legs)
+}
+
+// Says whether the steps are true, and leave the driver here and now, free to walk on or to rest.
+spec fn Driver.is_free(self, network: Network) -> Bool {
+  last = @steps.last() else return false
+  is_duty_so_far(network.depot, @steps)
+    and last.activity is :sign_on | :walk | :drive
+    and network.stops.is_relief(@stop)
+    and last.end.minutes == @time
+    and last.to == network.stops.names[@stop]
+}
+
+// Says whether the driver has just signed on and driven a duty's first `count` pieces.
+spec fn Driver.has_worked(self, network: Network, pieces: [Piece], count: Int) -> Bool {
+  require 0 <= count <= pieces.size and pieces.size > 0
+
+  @is_free(network)
+    and if count == 0 {
+      @stop == depot_stop and @time == spell_start(network, pieces, 0) + network.terms.sign_on
+    } else {
+      @stop == pieces[count - 1].end.stop and @time == pieces[count - 1].end.time
+    }
+}
+
+proof fn runs_between_calls(network: Network, piece: Piece) {
+  claim if piece.follows(network.legs) {
+    network.depot.trams.get(piece.tram) is some(tram)
+      and is_call_of(tram, network.stops, piece.start)
+      and is_call_of(tram, network.stops, piece.end)
+  }
+}
+
+// All that the limits and the pay depend on, so that a proof needn't look at the steps themselves.
+spec data Tally {
+  on_duty: Int,
+  at_work: Int,
+  driving: Int,
+  has_meal: Bool,
+  spell: promises.Spell,
+  has_meals_in_time: Bool,
+}
+
+spec fn tally_of(terms: Terms, steps: [Step]) -> Tally {
+  opaque
+
+  Tally {
+    on_duty: promises.time_on_duty(steps),
+    at_work: promises.time_at_work(steps),
+    driving: promises.time_driving(steps),
+    has_meal: promises.has_meal(steps),
+    spell: promises.since_meal(steps),
+    has_meals_in_time: promises.has_meals_in_time(terms, steps),
+  }
+}
+
+spec fn Driver.tally(self, network: Network) -> Tally { tally_of(network.terms, @steps) }
+
+spec fn Tally.plus(self, terms: Terms, activity: Activity, minutes: Int) -> Tally {
+  driving = if activity is :drive { minutes } else { 0 }
+  spell = if activity is :meal {
+    promises.Spell { driving: 0, on_duty: 0 }
+  } else {
+    promises.Spell { driving: @spell.driving + driving, on_duty: @spell.on_duty + minutes }
+  }
+
+  Tally {
+    on_duty: @on_duty + minutes,
+    at_work: @at_work + if activity is :meal | :wait { 0 } else { minutes },
+    driving: @driving + driving,
+    has_meal: @has_meal or activity is :meal,
+    spell,
+    has_meals_in_time: @has_meals_in_time and spell.is_within(terms),
+  }
+}
+
+proof fn one_more_step(terms: Terms, steps: [Step], step: Step) {
+  claim tally_of(terms, steps + [step])
+    == tally_of(terms, steps).plus(terms, step.activity, promises.minutes_of(step))
+
+  unfold tally_of(terms, steps)
+  unfold tally_of(terms, steps + [step])
+  prove every count in 0..=steps.size { (steps + [step])[..count] == steps[..count] }
+  prove (steps + [step])[..steps.size + 1] == steps + [step]
+}
+
+// Says whether this is the tally when a duty's first `count` pieces have just been driven.
+spec fn Tally.is_after(self, network: Network, pieces: [Piece], count: Int) -> Bool {
+  require 0 <= count <= pieces.size and pieces.size > 0
+
+  last = max(count - 1, 0)
+  first = first_since_meal(network, pieces, last)
+  signed_on = spell_start(network, pieces, 0)
+  now = if count == 0 { signed_on + network.terms.sign_on } else { pieces[last].end.time }
+  @on_duty == now - signed_on
+    and @at_work == minutes_worked(network, pieces, last) + now - spell_start(network, pieces, last)
+    and @driving == driving_minutes(pieces[..count])
+    and @has_meal == has_meal_between(network, pieces, 0, last)
+    and @spell.driving == driving_minutes(pieces[first..count])
+    and @spell.on_duty == now - spell_start(network, pieces, first)
+    and @has_meals_in_time
+}
+
+spec fn Tally.is_of_duty(self, network: Network, pieces: [Piece]) -> Bool {
+  require pieces.size > 0
+
+  last = pieces.size - 1
+  @on_duty == spell_end(network, pieces, last) - spell_start(network, pieces, 0)
+    and @at_work == minutes_worked(network, pieces, pieces.size)
+    and @driving == driving_minutes(pieces)
+    and @has_meal == has_meal_between(network, pieces, 0, last)
+    and @has_meals_in_time
+}
+
+// The first piece of the spell that `last` is in.
+spec fn first_since_meal(network: Network, pieces: [Piece], last: Int) -> Int {
+  require 0 <= last < pieces.size
+
+  claim 0 <= result <= last and not has_meal_between(network, pieces, result, last)
+
+  if last == 0 or has_meal_after(network, pieces, last - 1) { return last }
+  first_since_meal(network, pieces, last - 1)
+}
+
+proof fn spell_is_short(network: Network, pieces: [Piece], last: Int) {
+  require keeps_rules(network, pieces), 0 <= last < pieces.size
+
+  spec first = first_since_meal(network, pieces, last)
+
+  claim driving_minutes(pieces[first..last + 1]) <= network.terms.max_continuous_driving
+  claim spell_end(network, pieces, last) - spell_start(network, pieces, first)
+    <= network.terms.max_without_meal
+}
