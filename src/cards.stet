@@ -7,8 +7,10 @@ import ./legal {
 }
 import ./network { Network, is_call_of }
 import ./pay { minutes_worked }
-import ./pieces { Piece, all_follow, driving_minutes }
-import ./promises { is_duty_so_far, is_true_card, is_whole_duty }
+import ./pieces { Piece, TramMinute, times_covered, all_follow, driving_minutes }
+import ./promises {
+  has_true_entries, times_driven, times_shown, is_duty_so_far, is_true_card, is_whole_duty,
+}
 import ./roster { Duty, Reason, Roster, Uncovered }
 import ./stops { Stop, depot_stop }
 
@@ -37,8 +39,13 @@ pub Report is Json
 
 // The roster has to be one that was planned for this network.
 pub fn Report.new(network: Network, roster: Roster) -> Report {
-  claim if roster.is_sound(network) {
-    every card in result.cards { is_true_card(network.depot, card) }
+  claim if roster.is_sound(network) { has_true_entries(network.depot, result) }
+  claim every minute: TramMinute {
+    if roster.is_sound(network) and network.tram_names.get(minute.tram) is some(name) {
+      times_shown(result, name, minute.time) == roster.times_listed(minute)
+    }
+  } by {
+    if roster.is_sound(network) { shows_the_same_work(network, roster, result, minute) }
   }
 
   cards = List.filled_by(roster.duties.size, at => card_of(network, roster.duties[at], at + 1))
@@ -53,7 +60,10 @@ pub fn Report.uncovered_minutes(self) -> Int {
 }
 
 fn card_of(network: Network, duty: Duty, number: Int) -> Card {
-  claim if duty.is_sound(network) { is_true_card(network.depot, result) }
+  claim result.number == number
+  claim if duty.is_sound(network) {
+    is_true_card(network.depot, result) and show_driving_of(network, result.steps, duty.pieces)
+  }
 
   Card {
     number,
@@ -69,12 +79,16 @@ fn steps_of(network: Network, pieces: [Piece]) -> List<Step> {
       and tally_of(network.terms, result).is_of_duty(network, pieces)
   }
 
+  claim if is_duty(network, pieces) { show_driving_of(network, result, pieces) }
+
   var driver = Driver { time: sign_on_time(network, pieces[0]), stop: depot_stop }
   driver.stay(network, :sign_on, network.terms.sign_on)
   for at in 0..pieces.size {
     invariant if is_duty(network, pieces) {
       driver.has_worked(network, pieces, at) and driver.tally(network).is_after(network, pieces, at)
     }
+
+    invariant if is_duty(network, pieces) { show_driving_of(network, driver.steps, pieces[..at]) }
 
     driver.work(network, pieces, at)
   }
@@ -98,6 +112,10 @@ fn Driver.work(edit self, network: Network, pieces: [Piece], at: Size) {
     @tally(network).is_after(network, pieces, at + 1)
   }
 
+  claim if is_ready and show_driving_of(network, old @steps, pieces[..at]) {
+    show_driving_of(network, @steps, pieces[..at + 1])
+  }
+
   piece = pieces[at]
   @walk_to(network, piece.start.stop)
   if @time < piece.start.time {
@@ -105,9 +123,17 @@ fn Driver.work(edit self, network: Network, pieces: [Piece], at: Size) {
     @stay(network, activity, piece.start.time - @time)
   }
 
+  spec before = @steps
+  prove if show_driving_of(network, old @steps, pieces[..at]) {
+    show_driving_of(network, before, pieces[..at])
+  }
+
   proof runs_between_calls(network, piece)
   proof if is_duty(network, pieces) { spell_is_short(network, pieces, at) }
   @go(network, :drive, piece.minutes(), piece.end.stop, network.tram_names[piece.tram])
+  proof if is_ready {
+    one_more_piece(network, before, @steps[before.size], pieces, at)
+  }
 }
 
 fn Driver.stay(edit self, network: Network, activity: Activity, minutes: Int) {
@@ -152,6 +178,11 @@ fn Driver.go(
 }
 
 fn uncovered_work(network: Network, work: Uncovered) -> UncoveredWork {
+  claim if work.is_justified(network) {
+    promises.is_one_leg(network.depot, result)
+      and promises.is_beyond_one_driver(network.depot, result)
+  }
+
   Piece { tram, start, end } = work.piece
   UncoveredWork {
     tram: network.tram_names[tram],

@@ -1,7 +1,75 @@
 // What a report promises, for claims. It's stated of the cards and of what the depot supplied, and
 // uses none of the planner's rules or tables, so that a slip in those can't hide here too.
-import ./cards { Card, Step }
+import ./cards { Card, Report, Step, UncoveredWork }
 import ./depot { Depot, Terms }
+import ./network { Network, needs_driver }
+import ./pieces { TramMinute }
+import ./roster { plan }
+import ./swapping { Effort }
+
+// The whole library, from what the depot supplied to the report.
+pub proof fn every_report_is_true(depot: Depot, effort: Effort) {
+  claim if Network(depot) returns network {
+    if plan(network, effort) returns roster {
+      if Report(network, roster) returns report {
+        lists_each_minute_once(depot, report) and has_true_entries(depot, report)
+      }
+    }
+  }
+}
+
+pub spec fn lists_each_minute_once(depot: Depot, report: Report) -> Bool {
+  every number, tram in depot.trams {
+    every time: Int {
+      times_shown(report, tram.name, time)
+        == Int(needs_driver(depot, TramMinute { tram: number, time }))
+    }
+  }
+}
+
+pub spec fn times_shown(report: Report, tram: Str, time: Int) -> Int {
+  report.cards.sum(card => times_driven(card.steps, tram, time)) + report.uncovered.count(
+    work => work.tram == tram and work.start.minutes <= time < work.end.minutes
+  )
+}
+
+pub spec fn times_driven(steps: [Step], tram: Str, time: Int) -> Int {
+  steps.count(step => step.tram == tram and step.start.minutes <= time < step.end.minutes)
+}
+
+pub spec fn has_true_entries(depot: Depot, report: Report) -> Bool {
+  (every at, card in report.cards { card.number == at + 1 and is_true_card(depot, card) })
+    and every work in report.uncovered {
+      is_one_leg(depot, work) and is_beyond_one_driver(depot, work)
+    }
+}
+
+// The work runs from one of its tram's calls to another, and passes no relief stop.
+pub spec fn is_one_leg(depot: Depot, work: UncoveredWork) -> Bool {
+  (start, end) = (work.start.minutes, work.end.minutes)
+  start < end and any tram in depot.trams {
+    tram.name == work.tram
+      and tram.calls_at(start, work.from)
+      and tram.calls_at(end, work.to)
+      and every time in start + 1..end { not depot.has_relief_call(tram.workings, time) }
+  }
+}
+
+// Nobody could sign on, work just this and sign off, for the reason that's given.
+pub spec fn is_beyond_one_driver(depot: Depot, work: UncoveredWork) -> Bool {
+  terms = depot.terms
+  driving = work.end.minutes - work.start.minutes
+  walking = depot.walking_time(depot.name, work.from) + depot.walking_time(work.to, depot.name)
+  has_relief_ends = depot.is_relief(work.from) and depot.is_relief(work.to)
+  longest = min(terms.max_without_meal, terms.max_span)
+  match work.reason {
+    :no_relief_stop => not has_relief_ends
+    :too_long => driving > min(terms.max_continuous_driving, longest)
+    :no_duty_found => not has_relief_ends
+      or driving > terms.max_continuous_driving
+      or terms.sign_on + walking + driving + terms.sign_off > longest
+  }
+}
 
 pub spec fn is_true_card(depot: Depot, card: Card) -> Bool {
   is_whole_duty(depot, card.steps)

@@ -27,6 +27,57 @@ spec fn Driver.has_worked(self, network: Network, pieces: [Piece], count: Int) -
     }
 }
 
+// Says whether the steps drive the same minutes of the same trams as the pieces do.
+spec fn show_driving_of(network: Network, steps: [Step], pieces: [Piece]) -> Bool {
+  opaque
+
+  every minute: TramMinute {
+    if network.tram_names.get(minute.tram) is some(name) {
+      times_driven(steps, name, minute.time) == times_covered(pieces, minute)
+    }
+  }
+}
+
+proof fn one_more_piece(network: Network, steps: [Step], step: Step, pieces: [Piece], at: Int) {
+  require 0 <= at < pieces.size, step.tram == network.tram_names.get(pieces[at].tram)
+  require step.start.minutes == pieces[at].start.time, step.end.minutes == pieces[at].end.time
+
+  claim if show_driving_of(network, steps, pieces[..at]) {
+    show_driving_of(network, steps + [step], pieces[..at + 1])
+  }
+}
+
+proof fn shows_the_same_work(network: Network, roster: Roster, report: Report, minute: TramMinute) {
+  require report.cards.size == roster.duties.size, report.uncovered.size == roster.uncovered.size
+  require every at, card in report.cards {
+    show_driving_of(network, card.steps, roster.duties[at].pieces)
+  }
+
+  require every at, work in report.uncovered {
+    piece = roster.uncovered[at].piece
+    network.tram_names.get(piece.tram) == work.tram
+      and work.start.minutes == piece.start.time
+      and work.end.minutes == piece.end.time
+  }
+
+  claim if network.tram_names.get(minute.tram) is some(name) {
+    times_shown(report, name, minute.time) == roster.times_listed(minute)
+  }
+
+  if network.tram_names.get(minute.tram) is some(name) {
+    prove every count in 0..=report.cards.size {
+      report.cards[..count].sum(card => times_driven(card.steps, name, minute.time))
+        == roster.duties[..count].sum(duty => times_covered(duty.pieces, minute))
+    }
+
+    prove every count in 0..=report.uncovered.size {
+      report.uncovered[..count].count(
+        work => work.tram == name and work.start.minutes <= minute.time < work.end.minutes
+      ) == roster.uncovered[..count].count(work => work.piece.covers(minute))
+    }
+  }
+}
+
 proof fn runs_between_calls(network: Network, piece: Piece) {
   claim if piece.follows(network.legs) {
     network.depot.trams.get(piece.tram) is some(tram)
