@@ -6,6 +6,7 @@ import ./clock { Time }
 import ./depot { Call, Depot, Terms, Tram, Walk, Working }
 import ./network { Network }
 import ./roster { plan }
+import ./samples { depot_of }
 import ./swapping { Effort }
 
 const stop_names: List<Text> = ["Depot", "Depot", "North", "North", "South", "Beach"]
@@ -60,7 +61,7 @@ fn needs_driver(depot: Depot, tram: Tram, minute: Int) -> Bool {
 }
 
 fn audit_cover(depot: Depot, report: Report, tram: Tram) {
-  var listings = List.filled(48 * 60, 0)
+  var listings = List.filled(100 * 60, 0)
   for step in report.cards.flat_map(card => card.steps).filter(step => step.tram == tram.name) {
     expect step.activity is :drive
     for minute in step.start.minutes..step.end.minutes { listings[minute] += 1 }
@@ -177,4 +178,28 @@ test "the audit is passed when relief stops are far from the depot" {
     for edit walk in depot.walks { walk.minutes += 20 }
     audit(depot, Effort { rounds: 1, seed })
   }
+}
+
+// The claims say nothing of a call that panics, and generated depots never reach these limits.
+test "the audit is passed with the least and the greatest times that are allowed" {
+  terms = Terms {
+    max_continuous_driving: each(1, 5999),
+    min_meal: each(1, 5999),
+    max_without_meal: each(1, 5999),
+    max_span: each(1, 5999),
+    sign_on: each(0, 5999),
+    sign_off: each(0, 5999),
+    min_paid: 5999,
+  }
+
+  trams = [
+    "00:00 Depot, 00:01 North, 00:02 South, 99:58 North, 99:59 Depot",
+    "00:00 Depot, 99:59 Depot",
+    "00:00 Depot, 00:01 Depot; 99:58 Depot, 99:59 Depot",
+  ]
+
+  var depot = depot_of(trams, terms)
+  minutes = each(0, 5999)
+  for edit walk in depot.walks { walk.minutes = minutes }
+  audit(depot, Effort { rounds: 1, seed: Int.min_value() })
 }

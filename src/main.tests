@@ -56,6 +56,22 @@ test "--json gives the same report to a program" with scenarios {
   })
 }
 
+const brunswick: [u8] = embed "../demo/brunswick.json"
+
+test "--rounds and --seed reach the planner" with scenarios {
+  network = Network(Depot.from_json(brunswick))
+  efforts = [Effort { rounds: 0 }, Effort { rounds: 1 }, Effort { rounds: 1, seed: 7 }]
+  texts = efforts.map(effort => report_text(Report(network, plan(network, effort))))
+  expect Set.of(texts).size == efforts.size
+
+  with_tool(() => {
+    for at, effort in efforts {
+      command = "- --rounds {effort.rounds} --seed {effort.seed}"
+      expect run_command(command, input: brunswick).stdout == texts[at]
+    }
+  })
+}
+
 fn refusal(message: Str) -> CommandResult {
   CommandResult { exit_code: 2, stderr: "duties: {message}\n" }
 }
@@ -70,6 +86,32 @@ test "input that can't be used is refused, with the reason" with scenarios {
     expect run_command("-", input: day.replace("12:00", "02:00")) == refusal(
       "tram B goes back in time from 09:00 to 02:00 (after midnight, count on from 24:00)"
     )
+  })
+}
+
+test "a refusal names the stop or the tram that's at fault" with scenarios {
+  walk = `{"from": "Depot", "to": "North", "minutes": 5}`
+  arrival = `{"time": "08:00", "stop": "Depot"}]`
+  jump = `[{"time": "09:00", "stop": "North"}, {"time": "10:00", "stop": "Depot"}]`
+  (before, after, message) = each(
+    (`"to": "North"`, `"to": "Beach"`, "a walk names Beach, which isn't a relief stop"),
+    (`"from": "Depot"`, `"from": "North"`, "the walk from North to itself can't take any time"),
+    (
+      walk,
+      "{walk}, {walk.replace("5", "6")}",
+      "the walk from Depot to North has two different times",
+    ),
+    (`"name": "B"`, `"name": "A"`, "tram A is listed twice"),
+    ("12:00", "100:00", "tram B has a call at 100:00, outside 00:00 to 99:59"),
+    (
+      arrival,
+      "{arrival}, {jump}",
+      "tram A ends a working at Depot, but starts the next at North at 09:00",
+    ),
+  )
+
+  with_tool(() => {
+    expect run_command("-", input: day.replace(before, after)) == refusal(message)
   })
 }
 

@@ -29,5 +29,11 @@ expect_text out '38h52 driving, 0h00 uncovered'
 expect_exit 2 "$PROGRAM" missing
 expect_text err 'no such file or folder'
 
+# Cards that were cut short mustn't look like a finished roster.
+if [ -w /dev/full ]; then
+  expect_exit 3 sh -c '"$0" "$1" --rounds 0 > /dev/full' "$PROGRAM" "$demo"
+  expect_text err 'the output is incomplete'
+fi
+
 expect_exit 0 "$PROGRAM" --help
 expect_text out usage
