@@ -3,13 +3,13 @@ import json { Json }
 import ./clock { Time }
 import ./depot { Terms }
 import ./legal {
-  is_meal, keeps_rules, sign_on_time, spell_end, spell_start, has_meal_after, has_meal_between,
+  has_meal_after, has_meal_between, is_meal, keeps_rules, sign_on_time, spell_end, spell_start,
 }
 import ./network { Network, is_call_of }
 import ./pay { minutes_worked }
-import ./pieces { Piece, TramMinute, times_covered, all_follow, driving_minutes }
+import ./pieces { Piece, TramMinute, all_follow, driving_minutes, times_covered }
 import ./promises {
-  has_true_entries, times_driven, times_shown, is_duty_so_far, is_true_card, is_whole_duty,
+  has_true_entries, is_duty_so_far, is_true_card, is_whole_duty, times_driven, times_shown,
 }
 import ./roster { Duty, Reason, Roster, Uncovered }
 import ./stops { Stop, depot_stop }

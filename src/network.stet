@@ -187,7 +187,34 @@ fn tram_legs(depot: Depot, stops: Stops, number: Size) -> List<Piece> {
     run.extend(points)
   }
 
-  legs + run_legs(stops, number, run)
+  legs.append(run_legs(stops, number, run))
+
+  // Each relief call is either before the last run, or one of its points.
+  prove tram.workings[..tram.workings.size] == tram.workings
+  prove every time: Int {
+    not depot.has_relief_call(tram.workings, time) or not is_inside_any(legs, time)
+  }
+
+  prove every leg in legs { is_leg_of(depot, stops, leg) } by {
+    is_whole_leg(depot, stops, legs, leg)
+  }
+
+  legs
+}
+
+proof fn is_whole_leg(depot: Depot, stops: Stops, legs: [Piece], leg: Piece) {
+  require legs.has(leg), leg.tram < depot.trams.size
+
+  spec tram = depot.trams[leg.tram]
+
+  require is_call_of(tram, stops, leg.start), is_call_of(tram, stops, leg.end)
+  require every time: Int {
+    not depot.has_relief_call(tram.workings, time) or not is_inside_any(legs, time)
+  }
+
+  claim is_leg_of(depot, stops, leg)
+
+  prove every time in leg.start.time + 1..leg.end.time { is_inside_any(legs, time) }
 }
 
 fn points_of(stops: Stops, tram: Tram, working: Working) -> List<Point> {
