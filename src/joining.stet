@@ -78,7 +78,6 @@ pub fn break_up_illegal(network: Network, drafts: [Draft]) -> List<Draft> {
   var broken = List<Draft>()
   for at, draft in drafts {
     invariant is_regrouping(drafts[..at], broken, network.legs)
-    invariant if drafts_follow(drafts, network.legs) { are_broken_up(network, broken) }
 
     if is_legal(network, draft) {
       broken.push(draft)

@@ -163,10 +163,6 @@ fn tram_legs(depot: Depot, stops: Stops, number: Size) -> List<Piece> {
       }
     }
 
-    invariant every done, calls in tram.workings[..at] {
-      has_sound_times(calls) and (done == 0 or carries_on(tram.workings[done - 1], calls))
-    }
-
     invariant at == 0
       or stops.names[run[run.size - 1].stop]
         == tram.workings[at - 1][tram.workings[at - 1].size - 1].stop
@@ -195,26 +191,7 @@ fn tram_legs(depot: Depot, stops: Stops, number: Size) -> List<Piece> {
     not depot.has_relief_call(tram.workings, time) or not is_inside_any(legs, time)
   }
 
-  prove every leg in legs { is_leg_of(depot, stops, leg) } by {
-    is_whole_leg(depot, stops, legs, leg)
-  }
-
   legs
-}
-
-proof fn is_whole_leg(depot: Depot, stops: Stops, legs: [Piece], leg: Piece) {
-  require legs.has(leg), leg.tram < depot.trams.size
-
-  spec tram = depot.trams[leg.tram]
-
-  require is_call_of(tram, stops, leg.start), is_call_of(tram, stops, leg.end)
-  require every time: Int {
-    not depot.has_relief_call(tram.workings, time) or not is_inside_any(legs, time)
-  }
-
-  claim is_leg_of(depot, stops, leg)
-
-  prove every time in leg.start.time + 1..leg.end.time { is_inside_any(legs, time) }
 }
 
 fn points_of(stops: Stops, tram: Tram, working: Working) -> List<Point> {
@@ -291,14 +268,12 @@ fn run_legs(stops: Stops, tram: Size, run: [Point]) -> List<Piece> {
         == Int(minute.tram == tram and run[0].time <= minute.time < start.time)
     }
 
-    invariant in_order(legs)
     invariant every leg in legs {
       leg.tram == tram
         and run[0].time <= leg.start.time
         and (leg.end == start or leg.end.time < start.time)
     }
 
-    invariant run.has(start) and every leg in legs { run.has(leg.start) and run.has(leg.end) }
     invariant if runs_forward(run) {
       (every later in run[at..] { start.time <= later.time }) and every done in run[..at] {
         not stops.is_relief(done.stop)

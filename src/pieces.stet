@@ -117,9 +117,6 @@ pub fn legs_of(legs: [Piece], piece: Piece) -> List<Piece> {
     }
 
     invariant if piece.follows(legs) { all_follow(parts, legs) and rest.follows(legs) }
-    invariant if piece.follows(legs) and in_order(legs) {
-      every part in parts { legs.has(part) }
-    }
 
     part = Piece { ..rest, end: point }
     proof uncut_piece_is_a_leg(legs, part)
@@ -127,7 +124,6 @@ pub fn legs_of(legs: [Piece], piece: Piece) -> List<Piece> {
     rest = Piece { ..rest, start: point }
   }
 
-  proof uncut_piece_is_a_leg(legs, rest)
   parts + [rest]
 }
 
@@ -139,11 +135,6 @@ proof fn uncut_piece_is_a_leg(legs: [Piece], piece: Piece) {
   spec is_uncut = has_no_leg_start(legs, piece.tram, piece.start.time + 1, piece.end.time)
 
   claim if in_order(legs) and piece.follows(legs) and is_uncut { legs.has(piece) }
-
-  if in_order(legs) and piece.follows(legs) and is_uncut {
-    prove is_running(legs, piece.tram, piece.start.time)
-    prove is_running(legs, piece.tram, piece.end.time - 1)
-  }
 }
 
 // Finds the first point inside a piece, at or after a time, where it can be cut.

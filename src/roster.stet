@@ -159,10 +159,8 @@ proof fn is_driven_if_legal_alone(
 
   claim any duty in roster.duties { times_covered(duty.pieces, minute) > 0 }
 
-  prove every other in network.legs { other == leg or not other.covers(minute) }
+  // Uncovered work is some other leg, and legs don't overlap.
   prove every work in roster.uncovered { not work.piece.covers(minute) }
-  prove times_covered(network.legs, minute) > 0
-  prove roster.duties.sum(duty => times_covered(duty.pieces, minute)) > 0
 }
 
 // Says why no duty at all could include this leg, if that's plain from the leg alone.

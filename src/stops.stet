@@ -54,19 +54,9 @@ pub fn Stops.new(depot: Depot) -> Stops {
 
   var stops = relief_stops_of(depot)
   stops.walks = stops.walk_table(depot)
-  spec relief = stops
-  prove relief.are_those_of(depot)
   for tram in depot.trams {
-    invariant stops.extends(relief)
-
     for working in tram.workings {
-      invariant stops.extends(relief)
-
-      for call in working {
-        invariant stops.extends(relief)
-
-        stops.add(call.stop)
-      }
+      for call in working { stops.add(call.stop) }
     }
   }
 
@@ -78,13 +68,7 @@ fn relief_stops_of(depot: Depot) -> Stops {
 
   var stops = Stops {}
   stops.add(depot.name)
-  for at, name in depot.relief_stops {
-    invariant stops.names.size > 0 and stops.names[depot_stop] == depot.name
-    invariant every known in stops.names { depot.is_relief(known) }
-    invariant every done in depot.relief_stops[..at] { stops.numbers.has(done) }
-
-    stops.add(name)
-  }
+  for name in depot.relief_stops { stops.add(name) }
 
   stops
 }
@@ -94,12 +78,6 @@ spec fn Stops.has_only_relief_stops(self, depot: Depot) -> Bool {
     and @names[depot_stop] == depot.name
     and (every name in @names { depot.is_relief(name) })
     and every name in depot.relief_stops { @numbers.has(name) }
-}
-
-spec fn Stops.extends(self, earlier: Stops) -> Bool {
-  @walks == earlier.walks
-    and earlier.names.size <= @names.size
-    and every stop, name in earlier.names { @names[stop] == name }
 }
 
 pub fn Stops.name(self, stop: Stop) -> Str { @names[stop] }

@@ -91,6 +91,8 @@ pub fn improve(network: Network, take drafts: List<Draft>, effort: Effort) -> Li
   for round in 0..effort.rounds {
     invariant is_regrouping(old drafts, search.drafts, network.legs)
     invariant best_cost.measures(outcome_of(network, best))
+
+    // The search may get worse, but `best` is only ever replaced by something better.
     invariant outcome_of(network, best).is_no_worse_than(outcome_of(network, old drafts))
 
     progress = F64(round + 1) / F64(effort.rounds)

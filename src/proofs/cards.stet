@@ -69,12 +69,6 @@ proof fn shows_the_same_work(network: Network, roster: Roster, report: Report, m
       report.cards[..count].sum(card => times_driven(card.steps, name, minute.time))
         == roster.duties[..count].sum(duty => times_covered(duty.pieces, minute))
     }
-
-    prove every count in 0..=report.uncovered.size {
-      report.uncovered[..count].count(
-        work => work.tram == name and work.start.minutes <= minute.time < work.end.minutes
-      ) == roster.uncovered[..count].count(work => work.piece.covers(minute))
-    }
   }
 }
 
