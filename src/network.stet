@@ -17,6 +17,7 @@ pub type Network {
   claim @stops.are_those_of(@depot) and @terms == @depot.terms
   claim @tram_names == @depot.trams.map(tram => tram.name) and @depot.has_distinct_trams()
   claim in_order(@legs) and every leg in @legs { is_leg_of(@depot, @stops, leg) }
+  claim every leg in @legs { is_cut_at_relief_stops(@depot, @stops, leg) }
 
 // A leg runs from one of its tram's calls to another, and passes no relief stop between them.
 pub spec fn is_leg_of(depot: Depot, stops: Stops, leg: Piece) -> Bool {
@@ -26,6 +27,15 @@ pub spec fn is_leg_of(depot: Depot, stops: Stops, leg: Piece) -> Bool {
     and every time in leg.start.time + 1..leg.end.time {
       not depot.has_relief_call(tram.workings, time)
     }
+}
+
+// Each end of a leg is a relief stop, unless that's where the tram's spell on the road starts or
+// ends.
+pub spec fn is_cut_at_relief_stops(depot: Depot, stops: Stops, leg: Piece) -> Bool {
+  runs_before = needs_driver(depot, TramMinute { tram: leg.tram, time: leg.start.time - 1 })
+  runs_after = needs_driver(depot, TramMinute { tram: leg.tram, time: leg.end.time })
+  (stops.is_relief(leg.start.stop) or not runs_before)
+    and (stops.is_relief(leg.end.stop) or not runs_after)
 }
 
 pub spec fn is_call_of(tram: Tram, stops: Stops, point: Point) -> Bool {
@@ -87,6 +97,7 @@ pub fn Network.new(depot: Depot) -> Network {
 
     invariant in_order(legs)
       and every leg in legs { leg.tram < number and is_leg_of(depot, stops, leg) }
+    invariant every leg in legs { is_cut_at_relief_stops(depot, stops, leg) }
     invariant every later in 0..number {
       names.has(depot.trams[later].name)
         and every earlier in 0..later { depot.trams[earlier].name != depot.trams[later].name }
@@ -129,6 +140,10 @@ fn tram_legs(depot: Depot, stops: Stops, number: Size) -> List<Piece> {
     in_order(result) and every leg in result { leg.tram == number and is_leg_of(depot, stops, leg) }
   }
 
+  claim if succeeds {
+    every leg in result { is_cut_at_relief_stops(depot, stops, leg) }
+  }
+
   tram = depot.trams[number]
   var legs = List<Piece>(), run = List<Point>()
   for at, working in tram.workings {
@@ -152,6 +167,7 @@ fn tram_legs(depot: Depot, stops: Stops, number: Size) -> List<Piece> {
     invariant in_order(legs)
       and every leg in legs { leg.tram == number and leg.end.time < run[0].time }
 
+    invariant meet_at_relief_stops(stops, legs)
     invariant runs_forward(run) and every point in run { is_call_of(tram, stops, point) }
     invariant every leg in legs {
       is_call_of(tram, stops, leg.start) and is_call_of(tram, stops, leg.end)
@@ -191,7 +207,28 @@ fn tram_legs(depot: Depot, stops: Stops, number: Size) -> List<Piece> {
     not depot.has_relief_call(tram.workings, time) or not is_inside_any(legs, time)
   }
 
+  proof are_cut_at_relief_stops(depot, stops, number, legs)
   legs
+}
+
+spec fn meet_at_relief_stops(stops: Stops, legs: [Piece]) -> Bool {
+  every leg in legs {
+    every next in legs { leg.end != next.start or stops.is_relief(leg.end.stop) }
+  }
+}
+
+proof fn are_cut_at_relief_stops(depot: Depot, stops: Stops, tram: Size, legs: [Piece]) {
+  require in_order(legs), meet_at_relief_stops(stops, legs), every leg in legs { leg.tram == tram }
+  require every minute: TramMinute {
+    times_covered(legs, minute) == Int(minute.tram == tram and needs_driver(depot, minute))
+  }
+
+  claim every leg in legs { is_cut_at_relief_stops(depot, stops, leg) } by {
+    prove stops.is_relief(leg.start.stop)
+      or times_covered(legs, TramMinute { tram, time: leg.start.time - 1 }) == 0
+    prove stops.is_relief(leg.end.stop)
+      or times_covered(legs, TramMinute { tram, time: leg.end.time }) == 0
+  }
 }
 
 fn points_of(stops: Stops, tram: Tram, working: Working) -> List<Point> {
@@ -247,7 +284,7 @@ fn run_legs(stops: Stops, tram: Size, run: [Point]) -> List<Piece> {
     times_covered(result, minute) == Int(is_during(tram, run, minute))
   }
 
-  claim in_order(result)
+  claim in_order(result) and meet_at_relief_stops(stops, result)
   claim every leg in result {
     leg.tram == tram and run[0].time <= leg.start.time and leg.end.time <= run[run.size - 1].time
   }
@@ -262,6 +299,8 @@ fn run_legs(stops: Stops, tram: Size, run: [Point]) -> List<Piece> {
   end = run.last() else return []
   var legs = List<Piece>(), start = run[0]
   for at, point in run {
+    invariant (legs.is_empty() or stops.is_relief(start.stop))
+      and every leg in legs { stops.is_relief(leg.end.stop) }
     invariant start.time == run[0].time or run[0].time < start.time < end.time
     invariant every minute: TramMinute {
       times_covered(legs, minute)

@@ -44,13 +44,18 @@ pub spec fn has_true_entries(depot: Depot, report: Report) -> Bool {
     }
 }
 
-// The work runs from one of its tram's calls to another, and passes no relief stop.
+// The work runs from one of its tram's calls to another, and passes no relief stop. An end that
+// isn't a relief stop is the start or the end of a spell on the road.
 pub spec fn is_one_leg(depot: Depot, work: UncoveredWork) -> Bool {
   (start, end) = (work.start.minutes, work.end.minutes)
-  start < end and any tram in depot.trams {
+  0 <= start < end and any number, tram in depot.trams {
     tram.name == work.tram
       and tram.calls_at(start, work.from)
       and tram.calls_at(end, work.to)
+      and (depot.is_relief(work.from)
+        or not needs_driver(depot, TramMinute { tram: number, time: start - 1 }))
+      and (depot.is_relief(work.to)
+        or not needs_driver(depot, TramMinute { tram: number, time: end }))
       and every time in start + 1..end { not depot.has_relief_call(tram.workings, time) }
   }
 }
