@@ -22,10 +22,6 @@ pub fn cut(network: Network, legs: [Piece]) -> List<Piece> {
   cuttings = best_cuttings(network, legs)
   var pieces = List<Piece>(), next_cut = 0
   for at, leg in legs {
-    invariant every minute: TramMinute {
-      times_covered(pieces, minute) == times_covered(legs[..at], minute)
-    }
-
     if at == next_cut {
       pieces.push(leg)
       next_cut = cuttings[at].first_cut

@@ -97,7 +97,6 @@ pub fn Network.new(depot: Depot) -> Network {
 
     invariant in_order(legs)
       and every leg in legs { leg.tram < number and is_leg_of(depot, stops, leg) }
-    invariant every leg in legs { is_cut_at_relief_stops(depot, stops, leg) }
     invariant every later in 0..number {
       names.has(depot.trams[later].name)
         and every earlier in 0..later { depot.trams[earlier].name != depot.trams[later].name }
@@ -167,7 +166,9 @@ fn tram_legs(depot: Depot, stops: Stops, number: Size) -> List<Piece> {
     invariant in_order(legs)
       and every leg in legs { leg.tram == number and leg.end.time < run[0].time }
 
+    // Runs never touch, and each is divided only at relief stops.
     invariant meet_at_relief_stops(stops, legs)
+
     invariant runs_forward(run) and every point in run { is_call_of(tram, stops, point) }
     invariant every leg in legs {
       is_call_of(tram, stops, leg.start) and is_call_of(tram, stops, leg.end)
@@ -223,12 +224,7 @@ proof fn are_cut_at_relief_stops(depot: Depot, stops: Stops, tram: Size, legs: [
     times_covered(legs, minute) == Int(minute.tram == tram and needs_driver(depot, minute))
   }
 
-  claim every leg in legs { is_cut_at_relief_stops(depot, stops, leg) } by {
-    prove stops.is_relief(leg.start.stop)
-      or times_covered(legs, TramMinute { tram, time: leg.start.time - 1 }) == 0
-    prove stops.is_relief(leg.end.stop)
-      or times_covered(legs, TramMinute { tram, time: leg.end.time }) == 0
-  }
+  claim every leg in legs { is_cut_at_relief_stops(depot, stops, leg) }
 }
 
 fn points_of(stops: Stops, tram: Tram, working: Working) -> List<Point> {

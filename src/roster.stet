@@ -98,6 +98,7 @@ fn begin_plan(network: Network) -> Start {
 
   var roster = Roster { duties: [], uncovered: [] }, workable = List<Piece>()
   for at, leg in network.legs {
+    // Each leg so far is either uncovered or workable.
     invariant every minute: TramMinute {
       roster.times_listed(minute) + times_covered(workable, minute)
         == times_covered(network.legs[..at], minute)
@@ -110,6 +111,7 @@ fn begin_plan(network: Network) -> Start {
     }
   }
 
+  // `cut` and `join` aren't proved to leave only single legs illegal, so this makes sure of it.
   Start { roster, drafts: break_up_illegal(network, join(network, cut(network, workable))) }
 }
 
@@ -131,7 +133,7 @@ pub proof fn swapping_never_makes_the_roster_worse(network: Network, effort: Eff
   }
 }
 
-// Nothing else could stop a planner from listing all of its work as uncovered.
+// The first rule alone would let a planner list all of its work as uncovered.
 pub proof fn a_leg_that_one_driver_could_work_is_driven(
   network: Network,
   effort: Effort,
