@@ -74,12 +74,18 @@ fn audit_cover(depot: Depot, report: Report, tram: Tram) {
   for minute, count in listings { expect count == Int(needs_driver(depot, tram, minute)) }
 }
 
-fn walking_minutes(depot: Depot, from: Str, to: Str) -> Int {
+fn listed_minutes(depot: Depot, from: Str, to: Str) -> Int? {
   if from == to { return 0 }
   listed = depot.walks.first_where(walk => walk.from == from and walk.to == to)
     else depot.walks.first_where(walk => walk.from == to and walk.to == from)
-  listed?.minutes
-    else (walking_minutes(depot, from, depot.name) + walking_minutes(depot, depot.name, to))
+  Int((try listed).minutes)
+}
+
+fn walking_minutes(depot: Depot, from: Str, to: Str) -> Int {
+  if listed_minutes(depot, from, to) is some(minutes) { return minutes }
+  there = listed_minutes(depot, from, depot.name) else panic("no walk to the depot")
+  onward = listed_minutes(depot, depot.name, to) else panic("no walk from the depot")
+  there + onward
 }
 
 fn is_relief(depot: Depot, stop: Str) -> Bool { stop == depot.name or depot.relief_stops.has(stop) }
