@@ -74,32 +74,43 @@ fn card_of(network: Network, duty: Duty, number: Int) -> Card {
 }
 
 fn steps_of(network: Network, pieces: [Piece]) -> List<Step> {
-  claim if is_duty(network, pieces) {
-    is_whole_duty(network.depot, result)
-      and tally_of(network.terms, result).is_of_duty(network, pieces)
-  }
+  claim if is_duty(network, pieces) { show_whole_duty(network, result, pieces) }
 
-  claim if is_duty(network, pieces) { show_driving_of(network, result, pieces) }
-
-  var driver = Driver { time: sign_on_time(network, pieces[0]), stop: depot_stop }
-  driver.stay(network, :sign_on, network.terms.sign_on)
+  var driver = Driver.sign_on(network, pieces)
   for at in 0..pieces.size {
-    invariant if is_duty(network, pieces) {
-      driver.has_worked(network, pieces, at) and driver.tally(network).is_after(network, pieces, at)
-    }
-
-    invariant if is_duty(network, pieces) { show_driving_of(network, driver.steps, pieces[..at]) }
+    invariant if is_duty(network, pieces) { driver.shows(network, pieces, at) }
 
     driver.work(network, pieces, at)
   }
 
-  driver.walk_to(network, depot_stop)
-  driver.stay(network, :sign_off, network.terms.sign_off)
+  driver.sign_off(network, proof_only(pieces))
   driver.steps
 }
 
 // Follows a driver through a duty, so that each step begins when and where the last one ended.
 type Driver { time: Int, stop: Stop, steps: List<Step> = [] }
+
+fn Driver.sign_on(network: Network, pieces: [Piece]) -> Driver {
+  claim if is_duty(network, pieces) { result.shows(network, pieces, 0) }
+
+  var driver = Driver { time: sign_on_time(network, pieces[0]), stop: depot_stop }
+  driver.stay(network, :sign_on, network.terms.sign_on)
+  driver
+}
+
+fn Driver.sign_off(edit self, network: Network, pieces: ProofOnly<[Piece]>) {
+  spec is_ready = is_duty(network, pieces) and (old self).shows(network, pieces, pieces.size)
+
+  claim if is_ready { is_whole_duty(network.depot, @steps) }
+  claim if is_ready { @tally(network).is_of_duty(network, pieces) }
+  claim if is_ready { show_driving_of(network, @steps, pieces) }
+
+  @walk_to(network, depot_stop)
+
+  // The last spell runs on to the end of signing off.
+  proof if is_ready { spell_is_short(network, pieces, pieces.size - 1) }
+  @stay(network, :sign_off, network.terms.sign_off)
+}
 
 // A driver walks to the next tram first, and spends what's left of the gap there.
 fn Driver.work(edit self, network: Network, pieces: [Piece], at: Size) {
@@ -124,10 +135,6 @@ fn Driver.work(edit self, network: Network, pieces: [Piece], at: Size) {
   }
 
   spec before = @steps
-  prove if show_driving_of(network, old @steps, pieces[..at]) {
-    show_driving_of(network, before, pieces[..at])
-  }
-
   proof runs_between_calls(network, piece)
   proof if is_duty(network, pieces) { spell_is_short(network, pieces, at) }
   @go(network, :drive, piece.minutes(), piece.end.stop, network.tram_names[piece.tram])
@@ -149,6 +156,10 @@ fn Driver.walk_to(edit self, network: Network, stop: Stop) {
       and @tally(network) == (old self).tally(network).plus(network.terms, :walk, minutes)
   }
 
+  claim every pieces: [Piece] {
+    if show_driving_of(network, old @steps, pieces) { show_driving_of(network, @steps, pieces) }
+  }
+
   if stop != @stop { @go(network, :walk, network.stops.walk(@stop, stop), stop) }
 }
 
@@ -161,6 +172,12 @@ fn Driver.go(
   tram: Str? = none,
 ) {
   claim @tally(network) == (old self).tally(network).plus(network.terms, activity, minutes)
+
+  claim every pieces: [Piece] {
+    if tram is none and show_driving_of(network, old @steps, pieces) {
+      show_driving_of(network, @steps, pieces)
+    }
+  }
 
   step = Step {
     activity,

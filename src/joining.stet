@@ -104,10 +104,20 @@ fn lone_legs(network: Network, draft: [Piece]) -> List<Draft> {
       times_drafted(drafts, minute) == times_covered(draft[..at], minute)
     }
 
-    drafts.append(legs_of(network.legs, piece).map(alone))
+    drafts.append(one_draft_each(legs_of(network.legs, piece)))
   }
 
   drafts
 }
 
-fn alone(piece: Piece) -> Draft { [piece] }
+fn one_draft_each(pieces: [Piece]) -> List<Draft> {
+  claim every minute: TramMinute {
+    times_drafted(result, minute) == times_covered(pieces, minute)
+  }
+
+  claim every draft in result { draft.size == 1 and pieces.has(draft[0]) }
+
+  var drafts = List<Draft>()
+  for piece in pieces { drafts.push([piece]) }
+  drafts
+}

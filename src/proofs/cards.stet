@@ -27,6 +27,23 @@ spec fn Driver.has_worked(self, network: Network, pieces: [Piece], count: Int) -
     }
 }
 
+// Says whether the steps so far agree in every way with a duty's first `count` pieces.
+spec fn Driver.shows(self, network: Network, pieces: [Piece], count: Int) -> Bool {
+  require 0 <= count <= pieces.size and pieces.size > 0
+
+  @has_worked(network, pieces, count)
+    and @tally(network).is_after(network, pieces, count)
+    and show_driving_of(network, @steps, pieces[..count])
+}
+
+spec fn show_whole_duty(network: Network, steps: [Step], pieces: [Piece]) -> Bool {
+  require pieces.size > 0
+
+  is_whole_duty(network.depot, steps)
+    and tally_of(network.terms, steps).is_of_duty(network, pieces)
+    and show_driving_of(network, steps, pieces)
+}
+
 // Says whether the steps drive the same minutes of the same trams as the pieces do.
 spec fn show_driving_of(network: Network, steps: [Step], pieces: [Piece]) -> Bool {
   opaque
