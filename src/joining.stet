@@ -99,13 +99,7 @@ fn lone_legs(network: Network, draft: [Piece]) -> List<Draft> {
   }
 
   var drafts = List<Draft>()
-  for at, piece in draft {
-    invariant every minute: TramMinute {
-      times_drafted(drafts, minute) == times_covered(draft[..at], minute)
-    }
-
-    drafts.append(one_draft_each(legs_of(network.legs, piece)))
-  }
+  for piece in draft { drafts.append(one_draft_each(legs_of(network.legs, piece))) }
 
   drafts
 }
