@@ -24,6 +24,16 @@ test "work beyond the relief stops is uncovered, and the rest is still driven" {
   ]
 }
 
+test "a tram is driven from a relief stop that it reaches in its first minute" {
+  expect planned(["05:00 Beach, 05:00 North, 08:00 Depot"])
+    == ["0: 05:00 North, 08:00 Depot pays 200"]
+}
+
+test "a tram is driven to a relief stop that it passes in its last minute" {
+  expect planned(["05:00 Depot, 08:00 North, 08:00 Beach"])
+    == ["0: 05:00 Depot, 08:00 North pays 200"]
+}
+
 test "a leg that's over the driving limit is uncovered" {
   expect planned(["05:00 Depot, 09:01 North, 10:00 Depot"])
     == ["0: 09:01 North, 10:00 Depot pays 79", "0: 05:00 Depot, 09:01 North is too_long"]
