@@ -138,11 +138,14 @@ fn audit_card(depot: Depot, card: Card) {
   expect card.driving_minutes == all_driving and all_driving > 0
 }
 
-// Uncovered work passes no relief stop, and one driver couldn't sign on, work it and sign off.
+// Uncovered work passes no relief stop, and begins and ends at one if the tram is at one then. One
+// driver couldn't sign on, work it and sign off.
 fn audit_uncovered(depot: Depot, work: UncoveredWork) {
   tram = depot.trams.first_where(tram => tram.name == work.tram) else panic("no such tram")
   for call in tram.workings.flat_map(calls => calls).filter(call => is_relief(depot, call.stop)) {
     expect not work.start.minutes < call.time.minutes < work.end.minutes
+    if call.time == work.start { expect is_relief(depot, work.from) }
+    if call.time == work.end { expect is_relief(depot, work.to) }
   }
 
   if not is_relief(depot, work.from) or not is_relief(depot, work.to) {

@@ -45,7 +45,8 @@ pub spec fn has_true_entries(depot: Depot, report: Report) -> Bool {
 }
 
 // The work runs from one of its tram's calls to another, and passes no relief stop. An end that
-// isn't a relief stop is the start or the end of a spell on the road.
+// isn't a relief stop is the start or the end of a spell on the road, in a minute when the tram
+// calls at none.
 pub spec fn is_one_leg(depot: Depot, work: UncoveredWork) -> Bool {
   (start, end) = (work.start.minutes, work.end.minutes)
   0 <= start < end and any number, tram in depot.trams {
@@ -56,6 +57,8 @@ pub spec fn is_one_leg(depot: Depot, work: UncoveredWork) -> Bool {
         or not needs_driver(depot, TramMinute { tram: number, time: start - 1 }))
       and (depot.is_relief(work.to)
         or not needs_driver(depot, TramMinute { tram: number, time: end }))
+      and depot.is_relief(work.from) == depot.has_relief_call(tram.workings, start)
+      and depot.is_relief(work.to) == depot.has_relief_call(tram.workings, end)
       and every time in start + 1..end { not depot.has_relief_call(tram.workings, time) }
   }
 }
