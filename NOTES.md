@@ -12,6 +12,12 @@ SPEC.md leaves these open. Each has the answer that the program uses today.
 - **What is paid?** Everything from signing on to signing off, less one meal of the shortest length
   if the duty has a meal. The depot may set a minimum for each duty.
 - **Does a standing tram need a driver?** Yes, unless it's in the depot between two workings.
+- **Where do drivers change if a tram calls at two relief stops in one minute?** At the first, or at
+  the last if the tram ends a spell on the road in that minute. The other might be nearer the depot,
+  so a leg can be uncovered that one driver could have worked from there.
+- **Does a move that takes no minute need a driver?** No, so it's on no card and isn't listed as
+  uncovered. A tram that calls at Beach and then at the relief stop North, both at 05:00, is taken
+  at North. The alternative is to list that move as uncovered work of no length.
 - **Which roster is better?** The one with less uncovered work, then fewer duties, then less paid
   time. Each piece counts there as ten more minutes, so that nobody changes trams to save a few.
 
@@ -30,8 +36,6 @@ SPEC.md leaves these open. Each has the answer that the program uses today.
   listed, a driver goes by way of the depot.
 - Changing trams at one stop takes no time.
 - A tram that stands at a relief stop can change drivers when it arrives or when it leaves.
-- Of a tram's relief calls in one minute, only the first is used. In the minute when it starts or
-  ends a spell on the road, only that start or end is.
 - Work before a tram's first relief stop, or after its last, is uncovered.
 - Uncovered work is listed one leg at a time.
 - Names are compared exactly. A call at a name that isn't a relief stop is an ordinary stop.

@@ -19,14 +19,22 @@ pub type Network {
   claim in_order(@legs) and every leg in @legs { is_leg_of(@depot, @stops, leg) }
   claim every leg in @legs { is_cut_at_relief_stops(@depot, @stops, leg) }
 
-// A leg runs from one of its tram's calls to another, and passes no relief stop between them.
+// A leg runs from one of its tram's calls to another, and passes no relief stop between them. Each
+// end is a relief stop if the tram calls at one in that minute.
 pub spec fn is_leg_of(depot: Depot, stops: Stops, leg: Piece) -> Bool {
   tram = depot.trams.get(leg.tram) else return false
   is_call_of(tram, stops, leg.start)
     and is_call_of(tram, stops, leg.end)
-    and every time in leg.start.time + 1..leg.end.time {
-      not depot.has_relief_call(tram.workings, time)
+    and every time in leg.start.time..=leg.end.time {
+      not depot.has_relief_call(tram.workings, time) or not has_no_relief_at(stops, leg, time)
     }
+}
+
+// Says whether the leg is under way at this time, or begins or ends then at an ordinary stop.
+pub spec fn has_no_relief_at(stops: Stops, leg: Piece, time: Int) -> Bool {
+  leg.start.time < time < leg.end.time
+    or (time == leg.start.time and not stops.is_relief(leg.start.stop))
+    or (time == leg.end.time and not stops.is_relief(leg.end.stop))
 }
 
 // Each end of a leg is a relief stop, unless that's where the tram's spell on the road starts or
@@ -176,7 +184,8 @@ fn tram_legs(depot: Depot, stops: Stops, number: Size) -> List<Piece> {
 
     invariant every time: Int {
       if depot.has_relief_call(tram.workings[..at], time) {
-        not is_inside_any(legs, time) and (time < run[0].time or has_relief_point(stops, run, time))
+        not miss_relief_at(stops, legs, time)
+          and (time < run[0].time or has_relief_point(stops, run, time))
       }
     }
 
@@ -205,7 +214,7 @@ fn tram_legs(depot: Depot, stops: Stops, number: Size) -> List<Piece> {
   // Each relief call is either before the last run, or one of its points.
   prove tram.workings[..tram.workings.size] == tram.workings
   prove every time: Int {
-    not depot.has_relief_call(tram.workings, time) or not is_inside_any(legs, time)
+    not depot.has_relief_call(tram.workings, time) or not miss_relief_at(stops, legs, time)
   }
 
   proof are_cut_at_relief_stops(depot, stops, number, legs)
@@ -270,11 +279,12 @@ spec fn has_relief_point(stops: Stops, run: [Point], time: Int) -> Bool {
   any point in run { point.time == time and stops.is_relief(point.stop) }
 }
 
-spec fn is_inside_any(legs: [Piece], time: Int) -> Bool {
-  any leg in legs { leg.start.time < time < leg.end.time }
+spec fn miss_relief_at(stops: Stops, legs: [Piece], time: Int) -> Bool {
+  any leg in legs { has_no_relief_at(stops, leg, time) }
 }
 
-// Divides a run at its relief stops. Of several in the same minute, only the first is used.
+// Divides a run at its relief stops. Of several in the same minute only the first is used, except
+// in the run's last minute, where it's the last.
 fn run_legs(stops: Stops, tram: Size, run: [Point]) -> List<Piece> {
   claim every minute: TramMinute {
     times_covered(result, minute) == Int(is_during(tram, run, minute))
@@ -288,13 +298,21 @@ fn run_legs(stops: Stops, tram: Size, run: [Point]) -> List<Piece> {
   claim every leg in result { run.has(leg.start) and run.has(leg.end) }
   claim if runs_forward(run) {
     every point in run {
-      not stops.is_relief(point.stop) or not is_inside_any(result, point.time)
+      not stops.is_relief(point.stop) or not miss_relief_at(stops, result, point.time)
     }
   }
 
-  end = run.last() else return []
-  var legs = List<Piece>(), start = run[0]
+  last = run.last() else return []
+  end = run.last_where(point => is_relief_at(stops, point, last.time)) else last
+  var start = run.first_where(point => is_relief_at(stops, point, run[0].time)) else run[0]
+  var legs = List<Piece>()
+  prove stops.is_relief(end.stop) or not has_relief_point(stops, run, end.time)
   for at, point in run {
+    invariant stops.is_relief(start.stop) or not has_relief_point(stops, run, start.time)
+    invariant every leg in legs {
+      stops.is_relief(leg.start.stop) or not has_relief_point(stops, run, leg.start.time)
+    }
+
     invariant (legs.is_empty() or stops.is_relief(start.stop))
       and every leg in legs { stops.is_relief(leg.end.stop) }
     invariant start.time == run[0].time or run[0].time < start.time < end.time
@@ -312,7 +330,7 @@ fn run_legs(stops: Stops, tram: Size, run: [Point]) -> List<Piece> {
     invariant if runs_forward(run) {
       (every later in run[at..] { start.time <= later.time }) and every done in run[..at] {
         not stops.is_relief(done.stop)
-          or (not is_inside_any(legs, done.time) and not start.time < done.time < end.time)
+          or (not miss_relief_at(stops, legs, done.time) and not start.time < done.time < end.time)
       }
     }
 
@@ -324,4 +342,8 @@ fn run_legs(stops: Stops, tram: Size, run: [Point]) -> List<Piece> {
 
   if start.time < end.time { legs.push(Piece { tram, start, end }) }
   legs
+}
+
+fn is_relief_at(stops: Stops, point: Point, time: Int) -> Bool {
+  point.time == time and stops.is_relief(point.stop)
 }
