@@ -1,0 +1,23 @@
+#!/bin/sh
+# Adds the library to another project, as README.md says to, and plans a day from there. It runs in
+# an empty folder.
+set -eu
+
+library=$(cd "$(dirname "$0")/.." && pwd)
+stet new user tool empty > /dev/null
+cd user
+stet add "$library" depot/duties
+
+cat > src/main.stet <<'END'
+import depot/duties { Call, Depot, Terms, Time, Tram }
+
+fn main() {
+  terms = Terms { max_continuous_driving: 240, min_meal: 40, max_without_meal: 300, max_span: 600 }
+  calls = [300, 480].map(minutes => Call { time: Time { minutes }, stop: "Depot" })
+  depot = Depot { name: "Depot", terms, trams: [Tram { name: "A", workings: [calls] }] }
+  Console.print("{duties.plan(depot).paid_minutes()} minutes paid")
+}
+END
+
+output=$(stet run)
+[ "$output" = "180 minutes paid" ] || { echo "expected 180 minutes paid, but got: $output"; exit 1; }
