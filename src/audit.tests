@@ -1,7 +1,7 @@
 // Plans generated depots, and audits the cards against what the depot supplied. The audit goes
 // minute by minute and step by step, and calls none of the planner's rules.
 import random
-import ./cards { Card, Report, Step, UncoveredWork }
+import ./cards { Card, Report, Step, UncoveredWork, report_of }
 import ./clock { Time }
 import ./depot { Call, Depot, Terms, Tram, Walk, Working }
 import ./network { Network }
@@ -168,7 +168,7 @@ fn audit_uncovered(depot: Depot, work: UncoveredWork) {
 
 fn audit(depot: Depot, effort: Effort) {
   network = Network(depot)
-  report = Report(network, plan(network, effort))
+  report = report_of(network, plan(network, effort))
   for tram in depot.trams { audit_cover(depot, report, tram) }
   for card in report.cards { audit_card(depot, card) }
   for work in report.uncovered { audit_uncovered(depot, work) }

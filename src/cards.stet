@@ -38,7 +38,7 @@ pub data UncoveredWork { tram: Text, start: Time, from: Text, end: Time, to: Tex
 pub Report is Json
 
 // The roster has to be one that was planned for this network.
-pub fn Report.new(network: Network, roster: Roster) -> Report {
+pub fn report_of(network: Network, roster: Roster) -> Report {
   claim if roster.is_sound(network) { has_true_entries(network.depot, result) }
   claim every minute: TramMinute {
     if roster.is_sound(network) and network.tram_names.get(minute.tram) is some(name) {

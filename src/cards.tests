@@ -4,7 +4,7 @@ import ./samples { network_of }
 // The steps of the one duty that works these trams.
 fn card_for(trams: [Str]) -> List<Text> {
   network = network_of(trams)
-  [card] = Report(network, plan(network)).cards else panic("one driver can do this work")
+  [card] = report_of(network, plan(network)).cards else panic("one driver can do this work")
   card.steps.map(step => "{step.start} {step.from} {step.activity.name} {step.end} {step.to}")
 }
 

@@ -35,7 +35,7 @@ pub data Call { time: Time, stop: Text }
 pub Depot is Json { name as "depot" }
 
 // Unknown fields are refused, since a misspelled term would otherwise take its default.
-pub fn Depot.from_json(source: [u8]) -> Depot { json.decode_strict<Depot>(source) }
+pub fn Depot.from_json(source: [u8]) -> Depot fails json.Error { json.decode_strict<Depot>(source) }
 
 // The rest says what a depot's lists mean, for claims. It uses none of the planner's tables.
 

@@ -1,14 +1,9 @@
 // The command that drives the library. README.md lists its exit codes.
 import cli
+import duties { Depot, Effort, default_rounds, plan, report_text }
 import io
 import json
 import system
-import ./cards { Report }
-import ./depot { Depot }
-import ./network { Network }
-import ./printing { report_text }
-import ./roster { plan }
-import ./swapping { Effort, default_rounds }
 
 // Cuts a depot's tram workings into driver duties, and prints their cards.
 data Options {
@@ -20,8 +15,8 @@ data Options {
 
 Options is cli.Cli { file as "FILE" }
 
-fn read_network(file: cli.FileOrDash) -> Network {
-  Network(Depot.from_json(io.reader_or_stdin(file.path()).read_all()))
+fn read_depot(file: cli.FileOrDash) -> Depot {
+  Depot.from_json(io.reader_or_stdin(file.path()).read_all())
 }
 
 fn report_error(exit_code: u8, message: Str) -> u8 {
@@ -30,8 +25,8 @@ fn report_error(exit_code: u8, message: Str) -> u8 {
 
 fn main() -> u8 {
   options = cli.read<Options>("duties") catch e { return cli.report(e) }
-  network = read_network(options.file) catch e { return report_error(2, "{e}") }
-  report = Report(network, plan(network, Effort { rounds: options.rounds, seed: options.seed }))
+  effort = Effort { rounds: options.rounds, seed: options.seed }
+  report = plan(read_depot(options.file), effort) catch e { return report_error(2, "{e}") }
   output = if options.json { json.pretty(json.encode(report)) + "\n" } else { report_text(report) }
   io.with_stdout(add => add(output)) catch e {
     return report_error(3, "the output is incomplete: {e}")

@@ -59,9 +59,9 @@ test "--json gives the same report to a program" with scenarios {
 const brunswick: [u8] = embed "../demo/brunswick.json"
 
 test "--rounds and --seed reach the planner" with scenarios {
-  network = Network(Depot.from_json(brunswick))
+  depot = Depot.from_json(brunswick)
   efforts = [Effort { rounds: 0 }, Effort { rounds: 1 }, Effort { rounds: 1, seed: 7 }]
-  texts = efforts.map(effort => report_text(Report(network, plan(network, effort))))
+  texts = efforts.map(effort => report_text(plan(depot, effort)))
   expect Set.of(texts).size == efforts.size
 
   with_tool(() => {
@@ -126,8 +126,8 @@ test "damaged input is refused or planned, and never panics" (position: u16, new
   var input = copy day.bytes
   index = Int(position) % input.size
   if new_byte is some(byte) { input[index] = byte } else { input.truncate(index) }
-  network = Network(Depot.from_json(input)) catch _ { return }
-  expect report_text(Report(network, plan(network))).ends_with(" uncovered\n")
+  report = plan(Depot.from_json(input)) catch _ { return }
+  expect report_text(report).ends_with(" uncovered\n")
 }
 
 test "a reader that goes away ends the tool with 141" with scenarios {

@@ -1,7 +1,7 @@
 // The proofs stop at the report, so these tests read its text and its JSON back.
 import json
 import ./audit { some_depot }
-import ./cards { Activity }
+import ./cards { Activity, report_of }
 import ./clock { Time }
 import ./network { Network }
 import ./roster { Reason, plan }
@@ -9,7 +9,7 @@ import ./swapping { Effort }
 
 fn some_report(seed: Int) -> Report {
   network = Network(some_depot(seed, max_trams: 4, max_calls: 7))
-  Report(network, plan(network, Effort { rounds: 1 }))
+  report_of(network, plan(network, Effort { rounds: 1 }))
 }
 
 fn columns_of(line: Str) -> List<Str> {

@@ -2,21 +2,8 @@
 // uses none of the planner's rules or tables, so that a slip in those can't hide here too.
 import ./cards { Card, Report, Step, UncoveredWork }
 import ./depot { Depot, Terms }
-import ./network { Network, needs_driver }
+import ./network { needs_driver }
 import ./pieces { TramMinute }
-import ./roster { plan }
-import ./swapping { Effort }
-
-// The whole library, from what the depot supplied to the report.
-pub proof fn every_report_is_true(depot: Depot, effort: Effort) {
-  claim if Network(depot) returns network {
-    if plan(network, effort) returns roster {
-      if Report(network, roster) returns report {
-        lists_each_minute_once(depot, report) and has_true_entries(depot, report)
-      }
-    }
-  }
-}
 
 pub spec fn lists_each_minute_once(depot: Depot, report: Report) -> Bool {
   every number, tram in depot.trams {

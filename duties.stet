@@ -1,0 +1,52 @@
+// Cuts a depot's tram workings into driver duties. This is all that other projects can import.
+pub module
+
+import ./src/cards
+import ./src/clock
+import ./src/depot as input
+import ./src/network
+import ./src/printing
+import ./src/promises { has_true_entries, lists_each_minute_once }
+import ./src/roster
+import ./src/stops
+import ./src/swapping
+
+// What the depot supplies.
+pub type Depot = input.Depot
+pub type Walk = input.Walk
+pub type Terms = input.Terms
+pub type Tram = input.Tram
+pub type Working = input.Working
+pub type Call = input.Call
+pub type Limit = input.Limit
+pub type Minutes = clock.Minutes
+pub type Time = clock.Time
+pub type Effort = swapping.Effort
+
+// What it gets back.
+pub type Report = cards.Report
+pub type Card = cards.Card
+pub type Step = cards.Step
+pub type Activity = cards.Activity
+pub type UncoveredWork = cards.UncoveredWork
+pub type Reason = roster.Reason
+
+// Why its day may be refused.
+pub type WalkProblem = stops.WalkProblem
+pub type TramProblem = network.TramProblem
+
+pub const default_rounds = swapping.default_rounds
+
+// Shares a day's work among drivers, and returns their cards and any work that's left uncovered.
+pub fn plan(depot: Depot, effort: Effort = Effort {}) -> Report fails WalkProblem | TramProblem {
+  claim succeeds == depot.is_sound()
+  claim if succeeds {
+    lists_each_minute_once(depot, result) and has_true_entries(depot, result)
+  }
+
+  checked = network.Network(depot)
+  cards.report_of(checked, roster.plan(checked, effort))
+}
+
+// Writes a report as the command prints it.
+pub fn report_text(report: Report) -> Text { printing.report_text(report) }
