@@ -37,15 +37,17 @@ pub data UncoveredWork { tram: Text, start: Time, from: Text, end: Time, to: Tex
 
 pub Report is Json
 
-// The roster has to be one that was planned for this network.
 pub fn report_of(network: Network, roster: Roster) -> Report {
-  claim if roster.is_sound(network) { has_true_entries(network.depot, result) }
+  // A roster that was planned for some other day would give cards that break this one's limits.
+  proved require roster.is_sound(network)
+
+  claim has_true_entries(network.depot, result)
   claim every minute: TramMinute {
-    if roster.is_sound(network) and network.tram_names.get(minute.tram) is some(name) {
+    if network.tram_names.get(minute.tram) is some(name) {
       times_shown(result, name, minute.time) == roster.times_listed(minute)
     }
   } by {
-    if roster.is_sound(network) { shows_the_same_work(network, roster, result, minute) }
+    shows_the_same_work(network, roster, result, minute)
   }
 
   cards = List.filled_by(roster.duties.size, at => card_of(network, roster.duties[at], at + 1))
