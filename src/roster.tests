@@ -1,3 +1,4 @@
+import ./clock { Time }
 import ./depot { Terms }
 import ./samples { depot_of, duty_text, hourly, network_of, piece_text, usual_terms }
 
@@ -63,4 +64,18 @@ test "a leg that one driver could work alone is driven, however short the search
   expect roster.uncovered.all(
     work => not work.piece.start.time <= 5 * 60 + 12 < work.piece.end.time
   )
+}
+
+// A tram that leaves the depot at this time, is at North in every minute, and runs in at 13:00.
+fn always_at_north(start: Int) -> Text {
+  var calls = "{Time { minutes: start }} Depot"
+  for minutes in start + 1..13 * 60 { calls += ", {Time { minutes }} North" }
+  "{calls}, 13:00 Depot"
+}
+
+test "drivers who could trade trams in any minute still get a few long pieces" {
+  trams = List.filled_by(6, at => always_at_north(5 * 60 + 10 * at))
+  roster = plan(network_of(trams.map(tram => tram[..])), Effort { rounds: 30 })
+  expect roster.duties.all(duty => duty.pieces.size <= 5)
+  expect roster.duties.size <= 10
 }
