@@ -1,5 +1,5 @@
 #!/usr/bin/env python3
-"""Plans a real depot's worth of trams, and then a whole city's, with the built program."""
+"""Measures the built program's rosters, for a real depot's worth of trams and a whole city's."""
 import json
 import os
 import random
@@ -63,7 +63,7 @@ def minutes_of(time):
     return int(hours) * 60 + int(minutes)
 
 
-def count_duties(trams, rounds):
+def plan_cards(trams, rounds):
     """Also checks that every minute of running is driven exactly once."""
     command = [os.environ["PROGRAM"], "-", "--json", "--rounds", str(rounds)]
     cards = json.loads(subprocess.check_output(command, input=depot_json(trams), text=True))["cards"]
@@ -81,11 +81,39 @@ def count_duties(trams, rounds):
         for minute in range(calls[0][0], calls[-1][0])
     ]
     assert driven == running
-    return len(cards)
+    return cards
 
 
 # The peaks are over a span apart, so each tram needs two drivers at the very least.
 for size, rounds, most_duties in (60, 200, 132), (500, 50, 1125):
     trams = fleet(size)
-    joined, swapped = count_duties(trams, 0), count_duties(trams, rounds)
+    joined, swapped = len(plan_cards(trams, 0)), len(plan_cards(trams, rounds))
     assert swapped <= most_duties < joined, f"{size} trams: {joined} duties, then {swapped}"
+
+
+def measures(days, relief, interval):
+    """Plans trams that are all at one relief stop whenever the time is a multiple of `interval`."""
+    trams = []
+    for start, end in days:
+        passes = [(time, relief) for time in range(start + 1, end) if time % interval == 0]
+        trams.append([[(start, "Depot"), *passes, (end, "Depot")]])
+
+    cards = plan_cards(trams, 100)
+    return {
+        "duties": len(cards),
+        "paid minutes": sum(card["paid_minutes"] for card in cards),
+        "pieces": sum(step["activity"] == "drive" for card in cards for step in card["steps"]),
+    }
+
+
+# A roster that changes drivers on the hour can still be worked when there are more chances to
+# change. So those mustn't make it worse, beyond the fifth that's allowed for the search's luck.
+for seed, relief in enumerate(WALKS):
+    rng = random.Random(seed)
+    days = [(rng.randrange(300, 420), rng.randrange(1140, 1440)) for _ in range(20)]
+    hourly = measures(days, relief, 60)
+    for interval in 20, 5, 3, 2, 1:
+        found = measures(days, relief, interval)
+        assert all(
+            found[name] <= 1.2 * hourly[name] for name in hourly
+        ), f"{relief} every {interval} minutes: {found}, but every hour: {hourly}"
