@@ -77,6 +77,9 @@ const filling_weight = 300.0
 const duty_weight = 1_000.0
 const uncovered_weight = 1_000_000.0
 
+const usual_pieces_per_pair = 8
+const damping_per_cut = 5.0
+
 // Returns the cheapest drafts that any round ended with, once the illegal ones are broken up.
 pub fn improve(network: Network, take drafts: List<Draft>, effort: Effort) -> List<Draft> {
   claim is_regrouping(old drafts, result, network.legs)
@@ -136,6 +139,15 @@ fn energy(network: Network, draft: [Piece]) -> F64 {
   duty_weight + F64(cost.minutes) + filling_weight * fullness * (1.0 - fullness)
 }
 
+// Where trams are often at a relief stop together, far more swaps cut pieces than mend them, and
+// while the search is hot, `piece_charge` is too little to stop duties from being shredded. So once
+// two drafts have many pieces between them, each new one makes a swap about 150 times less likely.
+// Moving pieces is still free, since a duty may have to be made of many short workings.
+fn cut_damping(old_pieces: Int, new_pieces: Int) -> F64 {
+  if new_pieces <= usual_pieces_per_pair { return 0.0 }
+  damping_per_cut * F64(max(new_pieces - old_pieces, 0))
+}
+
 type Search {
   drafts: List<Draft>,
   // For each of the network's legs, the draft that has it. It's only used to suggest partners.
@@ -175,7 +187,8 @@ fn Search.try_swap(edit self, network: Network, one: Size, temperature: F64) {
   (new_one, new_other) = exchange(network.legs, @drafts[one], @drafts[other], from, until)
   before = energy(network, @drafts[one]) + energy(network, @drafts[other])
   after = energy(network, new_one) + energy(network, new_other)
-  if @rng.float() >= ((before - after) / temperature).exp() { return }
+  damping = cut_damping(@drafts[one].size + @drafts[other].size, new_one.size + new_other.size)
+  if @rng.float() >= ((before - after) / temperature - damping).exp() { return }
 
   mark_holder(edit @holders, network.legs, new_one, one)
   mark_holder(edit @holders, network.legs, new_other, other)
