@@ -74,6 +74,16 @@ fn audit_cover(depot: Depot, report: Report, tram: Tram) {
   for minute, count in listings { expect count == Int(needs_driver(depot, tram, minute)) }
 }
 
+// A tram may call at two stops in one minute, but it's taken over at the one where it was left.
+fn audit_handovers(report: Report) {
+  drives = report.cards.flat_map(card => card.steps).filter(step => step.activity is :drive)
+  for drive in drives {
+    for next in drives.filter(step => step.tram == drive.tram and step.start == drive.end) {
+      expect next.from == drive.to
+    }
+  }
+}
+
 fn listed_minutes(depot: Depot, from: Str, to: Str) -> Int? {
   if from == to { return 0 }
   listed = depot.walks.first_where(walk => walk.from == from and walk.to == to)
@@ -170,6 +180,7 @@ fn audit(depot: Depot, effort: Effort) {
   network = Network(depot)
   report = report_of(network, plan(network, effort))
   for tram in depot.trams { audit_cover(depot, report, tram) }
+  audit_handovers(report)
   for card in report.cards { audit_card(depot, card) }
   for work in report.uncovered { audit_uncovered(depot, work) }
   expect report.cards.map(card => card.steps[0].start.minutes).is_sorted()
