@@ -12,6 +12,8 @@ SPEC.md leaves these open. Each has the answer that the program uses today.
 - **What is paid?** Everything from signing on to signing off, less one meal of the shortest length
   if the duty has a meal. The depot may set a minimum for each duty.
 - **Does a standing tram need a driver?** Yes, unless it's in the depot between two workings.
+- **Can drivers change partway through a stand at a relief stop?** No, only when the tram arrives or
+  leaves. So a stand that's over the driving limit is uncovered, though two drivers could share it.
 - **Where do drivers change if a tram calls at two relief stops in one minute?** At the first, or at
   the last if the tram ends a spell on the road in that minute. The other might be nearer the depot,
   so a leg can be uncovered that one driver could have worked from there.
@@ -35,7 +37,6 @@ SPEC.md leaves these open. Each has the answer that the program uses today.
 - A walk takes as long both ways, unless each way is listed. A listed time is always used. With none
   listed, a driver goes by way of the depot.
 - Changing trams at one stop takes no time.
-- A tram that stands at a relief stop can change drivers when it arrives or when it leaves.
 - Work before a tram's first relief stop, or after its last, is uncovered.
 - Uncovered work is listed one leg at a time.
 - Names are compared exactly. A call at a name that isn't a relief stop is an ordinary stop.
