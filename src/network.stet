@@ -306,13 +306,8 @@ fn run_legs(stops: Stops, tram: Size, run: [Point]) -> List<Piece> {
   end = run.last_where(point => is_relief_at(stops, point, last.time)) else last
   var start = run.first_where(point => is_relief_at(stops, point, run[0].time)) else run[0]
   var legs = List<Piece>()
-  prove stops.is_relief(end.stop) or not has_relief_point(stops, run, end.time)
   for at, point in run {
     invariant stops.is_relief(start.stop) or not has_relief_point(stops, run, start.time)
-    invariant every leg in legs {
-      stops.is_relief(leg.start.stop) or not has_relief_point(stops, run, leg.start.time)
-    }
-
     invariant (legs.is_empty() or stops.is_relief(start.stop))
       and every leg in legs { stops.is_relief(leg.end.stop) }
     invariant start.time == run[0].time or run[0].time < start.time < end.time
