@@ -1,27 +1,7 @@
 # Notes
 
 ## Open questions
-SPEC.md leaves these open. Each has the answer that the program uses today.
-- **What ends a spell of continuous driving?** Only a full meal break. A shorter wait or a walk
-  isn't driving, but doesn't restart the count. This is "the driving limit": a duty's total driving
-  is limited only by its span.
-- **What are the limits on meals?** The shortest break that counts as one, and the longest that a
-  driver may be at work without one. A short duty needs no meal, and a long one may have several.
-- **Where are meals taken?** At the relief stop where the driver takes the next tram, after walking
-  there. If they have to be taken in the depot's mess room, some breaks will be too short.
-- **What is paid?** Everything from signing on to signing off, less one meal of the shortest length
-  if the duty has a meal. The depot may set a minimum for each duty.
-- **Does a standing tram need a driver?** Yes, unless it's in the depot between two workings.
-- **Can drivers change partway through a stand at a relief stop?** No, only when the tram arrives or
-  leaves. So a stand that's over the driving limit is uncovered, though two drivers could share it.
-- **Where do drivers change if a tram calls at two relief stops in one minute?** At the first, or at
-  the last if the tram ends a spell on the road in that minute. The other might be nearer the depot,
-  so a leg can be uncovered that one driver could have worked from there.
-- **Does a move that takes no minute need a driver?** No, so it's on no card and isn't listed as
-  uncovered. A tram that calls at Beach and then at the relief stop North, both at 05:00, is taken
-  at North. The alternative is to list that move as uncovered work of no length.
-- **Which roster is better?** The one with less uncovered work, then fewer duties, then less paid
-  time. Each piece counts there as ten more minutes, so that nobody changes trams to save a few.
+None.
 
 ## Rules that must always hold
 1. Every minute that a tram runs is on exactly one duty, or is listed once as uncovered.
@@ -32,8 +12,28 @@ SPEC.md leaves these open. Each has the answer that the program uses today.
 6. Every minute of driving, walking and signing on or off is paid.
 7. Swapping pieces never makes the roster worse.
 8. A leg (a stretch between two relief stops) that one driver could work alone is never uncovered.
+9. Every card that's given back is kept, with the same number and drives, or is listed once as
+   dropped, with a true reason. Only the six reasons in README.md drop one.
+10. A kept duty obeys every rule that a new one does.
+11. A roster that's given back with its own depot is kept whole, whatever the rounds and seed.
 
 ## Other rules
+- Only a full meal break ends a spell of continuous driving. A shorter wait or a walk isn't driving,
+  but doesn't restart the count. A duty's total driving is limited only by its span.
+- The limits on meals are the shortest break that counts as one, and the longest that a driver may
+  be at work without one. A short duty needs no meal, and a long one may have several.
+- A meal is taken at the relief stop where the driver takes the next tram, after walking there.
+- A duty is paid from signing on to signing off, less one meal of the shortest length if it has a
+  meal. The depot may set a minimum for each duty.
+- A standing tram needs a driver, unless it's in the depot between two workings.
+- Drivers change only when a tram arrives or leaves, and not partway through a stand at a relief
+  stop. So a stand that's over the driving limit is uncovered.
+- If a tram calls at two relief stops in one minute, drivers change at the first, or at the last if
+  the tram ends a spell on the road in that minute. That holds even if the other is nearer the depot.
+- A move that takes no minute needs no driver, so it's on no card and isn't listed as uncovered. A
+  tram that calls at Beach and then at the relief stop North, both at 05:00, is taken at North.
+- The better roster has less uncovered work, then fewer duties, then less paid time. Each piece
+  counts there as ten more minutes, so that nobody changes trams to save a few.
 - A walk takes as long both ways, unless each way is listed. A listed time is always used. With none
   listed, a driver goes by way of the depot.
 - Changing trams at one stop takes no time.
@@ -45,4 +45,15 @@ SPEC.md leaves these open. Each has the answer that the program uses today.
 - These are refused: unknown fields, two trams with one name, times that run backward, a walk that
   names any but a relief stop, two times for one walk, and a walk from a stop to itself that takes
   any time.
-- Duties are numbered in order of signing on. The same input, rounds and seed give the same roster.
+- New duties are numbered in order of signing on. The same input, rounds and seed give the same
+  roster.
+
+## Rules for cards that are given back
+- A drive is `not_in_timetable` if it changes drivers at the wrong one of two relief stops in a
+  minute, or has a time outside 00:00 to 99:59.
+- Drives that start in the same minute are taken as they're listed. Two drives that run into each
+  other on one tram stay two drives.
+- Every step needs its `activity`. What's ignored may be left out or be out of date, but if it's
+  there, it has to have the form that `--json` prints.
+- The file's own `dropped` list is ignored, so new duties may reuse a number that's only there.
+- The cards are refused if a new duty would need a number above 9,223,372,036,854,775,807.
