@@ -1,6 +1,7 @@
 // Small depots for the tests, written in a shorthand.
 import ./clock { Time }
 import ./depot { Call, Depot, Terms, Tram, Walk, Working }
+import ./given { Drive, GivenCard }
 import ./network { Network }
 import ./pieces { Piece }
 
@@ -59,4 +60,15 @@ pub fn hourly(from: Int, until: Int) -> Text {
 
 pub fn duty_text(network: Network, pieces: [Piece]) -> Text {
   pieces.map(piece => piece_text(network, piece)).join(" + ")
+}
+
+// Each drive is written as "0: 05:00 Depot, 06:10 North", beginning with its tram.
+pub fn given_card(number: Int, drives: [Str]) -> GivenCard {
+  GivenCard { number, drives: drives.map(written_drive) }
+}
+
+pub fn written_drive(text: Str) -> Drive {
+  (tram, some(calls)) = text.cut(':') else panic("a drive begins with its tram")
+  [start, end] = calls.split(',').map(call_of) else panic("a drive has two calls")
+  Drive { tram, start: start.time, from: start.stop, end: end.time, to: end.stop }
 }

@@ -1,0 +1,89 @@
+// The cards that the depot gives back, to be kept if they still work.
+import json { Json }
+import ./clock { Time }
+import ./roster { Reason }
+
+// All of a card that counts. Its drives may be in any order.
+pub data GivenCard { number: Int, drives: List<Drive> }
+pub data Drive { tram: Text, start: Time, from: Text, end: Time, to: Text }
+
+// A card is dropped for the first of these that applies anywhere in it.
+pub type DropReason =
+  | not_in_timetable
+  | no_time_to_walk
+  | too_much_driving
+  | late_meal
+  | over_span
+  | already_driven
+
+pub type GivenProblem =
+  | number_below_one(number: Int)
+  | number_used_twice(number: Int)
+  | no_drive(number: Int)
+  | runs_backward(number: Int, start: Time, end: Time)
+
+pub GivenProblem is Shown {
+  fn text(self) -> Text {
+    match self {
+      :number_below_one(number) => "a card is numbered {number}, but numbers start at 1"
+      :number_used_twice(number) => "two cards are numbered {number}"
+      :no_drive(number) => "card {number} has no drive"
+      :runs_backward(number, start, end) =>
+        "card {number} has a drive from {start} to {end}, which doesn't end after it starts"
+    }
+  }
+}
+
+// Puts the cards in order of number, and refuses any that make no sense whatever the timetable.
+pub fn checked_in_order(given: [GivenCard]) -> List<GivenCard> fails GivenProblem {
+  cards = given.sorted_by(card => card.number)
+  for at, card in cards {
+    number = card.number
+    if number < 1 { fail GivenProblem.number_below_one(number) }
+    if at > 0 and cards[at - 1].number == number { fail GivenProblem.number_used_twice(number) }
+    if card.drives.is_empty() { fail GivenProblem.no_drive(number) }
+    if card.drives.first_where(drive => drive.end.minutes <= drive.start.minutes) is some(drive) {
+      fail GivenProblem.runs_backward(number, drive.start, drive.end)
+    }
+  }
+
+  cards
+}
+
+// Reads a report's JSON, from which anything that doesn't count may have been left out.
+pub fn read_cards(source: [u8]) -> List<GivenCard> fails json.Error {
+  json.decode_strict<WrittenReport>(source).cards.map(card => GivenCard {
+    number: card.number,
+    drives: card.steps.filter_map(step => if step is :drive(drive) { drive } else { none }),
+  })
+}
+
+// The fields that are ignored are listed too, so that a misspelled one can be refused.
+data WrittenReport {
+  cards: List<WrittenCard>,
+  dropped: List<IgnoredDrop> = [],
+  uncovered: List<IgnoredWork> = [],
+}
+
+data WrittenCard {
+  number: Int,
+  kept: Bool?,
+  paid_minutes: Int?,
+  driving_minutes: Int?,
+  steps: List<WrittenStep>,
+}
+
+type WrittenStep =
+  | drive(Drive)
+  | sign_on(IgnoredStep)
+  | walk(IgnoredStep)
+  | meal(IgnoredStep)
+  | wait(IgnoredStep)
+  | sign_off(IgnoredStep)
+
+data IgnoredStep { tram: Text?, start: Time?, from: Text?, end: Time?, to: Text? }
+data IgnoredWork { tram: Text?, start: Time?, from: Text?, end: Time?, to: Text?, reason: Reason? }
+data IgnoredDrop { number: Int?, reason: DropReason? }
+
+WrittenReport is Json
+WrittenStep is Json { tag = :member("activity") }

@@ -1,0 +1,59 @@
+import ./samples { given_card }
+
+const drive = `{"tram":"T1","start":"06:00","from":"D","end":"08:00","to":"A","activity":"drive"}`
+const sample = """
+  \{"cards": [\{"number": 7, "kept": false, "paid_minutes": -1, "steps": [
+     \{"activity": "sign_on", "start": "-00:05", "end": "-09:00"}, DRIVE, \{"activity": "meal"}]}],
+   "dropped": [\{"number": 9, "reason": "late_meal"}, \{}],
+   "uncovered": [\{"tram": "T2", "reason": "too_long"}]}
+  """.replace("DRIVE", drive)
+
+fn read_refusal(before: Str, after: Str) -> Text {
+  _ = read_cards(sample.replace(before, after)) catch e { return "{e}" }
+  "accepted"
+}
+
+test "only a card's number and its drives count" {
+  seven = given_card(7, ["T1: 06:00 D, 08:00 A"])
+  expect read_cards(sample) == [seven]
+  expect read_cards("\{\"cards\": [\{\"number\": 7, \"steps\": [{drive}]}]}") == [seven]
+  expect read_cards(`{"cards": []}`).is_empty()
+}
+
+test "a wrong form is refused with its place" {
+  expect read_refusal(`"from":"D",`, "") == `"cards[0].steps[1].from": is needed`
+  expect read_refusal(`"number": 7,`, "") == `"cards[0].number": is needed`
+  expect read_refusal(`,"activity":"drive"`, "") == `"cards[0].steps[1].activity": is needed`
+  expect read_refusal(`"drive"`, `"drve"`)
+    == `"cards[0].steps[1].activity": must be drive, sign_on, walk, meal, wait or sign_off`
+  expect read_refusal("08:00", "8")
+    == `"cards[0].steps[1].end": must be a time such as 05:30 or 25:10`
+  expect read_cards(each("", "[]", "\{}", `{"cards": null}`)) fails json.Error { .. }
+}
+
+test "an unknown field is refused, even in a part that's ignored" {
+  field = each("cards", "kept", "from", "start", "dropped", "reason", "tram")
+  expect read_refusal("\"{field}\":", "\"colour\": 1, \"{field}\":").contains(" isn't allowed here")
+}
+
+fn check_refusal(cards: [GivenCard]) -> Text {
+  _ = checked_in_order(cards) catch e { return "{e}" }
+  "accepted"
+}
+
+test "cards are put in order of number" {
+  cards = [5, 1, 3].map(number => given_card(number, ["T1: 06:00 D, 06:01 A"]))
+  expect checked_in_order(cards) == [cards[1], cards[2], cards[0]]
+}
+
+test "cards that make no sense are refused" {
+  drives = ["T1: 06:00 D, 08:00 A"]
+  expect check_refusal([given_card(0, drives)]) == "a card is numbered 0, but numbers start at 1"
+  expect check_refusal([7, 2, 7].map(number => given_card(number, drives)))
+    == "two cards are numbered 7"
+  expect check_refusal([given_card(7, [])]) == "card 7 has no drive"
+
+  end = each("08:00", "07:59")
+  expect check_refusal([given_card(7, [drives[0], "T1: 08:00 A, {end} A"])])
+    == "card 7 has a drive from 08:00 to {end}, which doesn't end after it starts"
+}
