@@ -142,7 +142,7 @@ pub fn sign_off_time(network: Network, last: Piece) -> Int {
 }
 
 // When a driver who leaves one piece reaches the stop where the next begins.
-fn arrival_time(network: Network, piece: Piece, next: Piece) -> Int {
+pub fn arrival_time(network: Network, piece: Piece, next: Piece) -> Int {
   piece.end.time + network.stops.walk(piece.end.stop, next.start.stop)
 }
 

@@ -164,6 +164,19 @@ pub fn first_leg_from(legs: [Piece], tram: Size, time: Int) -> Size {
   legs.partition_point(leg => leg.tram < tram or (leg.tram == tram and leg.start.time < time))
 }
 
+// Joins a tram's legs from one time until another. Returns none unless they fill just that time.
+pub fn stretch_between(legs: [Piece], tram: Size, from: Int, until: Int) -> Piece? {
+  first = first_leg_from(legs, tram, from)
+  var stretch = try legs.get(first)
+  if stretch.tram != tram or stretch.start.time != from { return none }
+  for leg in legs[first + 1..] {
+    if stretch.end.time >= until or not stretch.runs_into(leg) { break }
+    stretch = Piece { ..stretch, end: leg.end }
+  }
+
+  if stretch.end.time == until { stretch } else { none }
+}
+
 // Has two drivers trade all their work between two times. Depending on the times, that swaps two
 // pieces, gives one away, moves a handover along a tram, or merges two duties.
 pub fn exchange(
