@@ -1,9 +1,12 @@
 // Cuts a depot's tram workings into driver duties. This is all that other projects can import.
 pub module
 
+import json
 import ./src/cards
 import ./src/clock
 import ./src/depot as input
+import ./src/given
+import ./src/keeping
 import ./src/network
 import ./src/printing
 import ./src/promises { has_true_entries, lists_each_minute_once }
@@ -23,6 +26,10 @@ pub type Minutes = clock.Minutes
 pub type Time = clock.Time
 pub type Effort = swapping.Effort
 
+// What it may give back. `Card.as_given` and `read_cards` make these from an earlier report.
+pub type GivenCard = given.GivenCard
+pub type Drive = given.Drive
+
 // What it gets back.
 pub type Report = cards.Report
 pub type Card = cards.Card
@@ -30,10 +37,13 @@ pub type Step = cards.Step
 pub type Activity = cards.Activity
 pub type UncoveredWork = cards.UncoveredWork
 pub type Reason = roster.Reason
+pub type DroppedDuty = cards.DroppedDuty
+pub type DropReason = given.DropReason
 
-// Why its day may be refused.
+// Why its day, or the cards that it gives back, may be refused.
 pub type WalkProblem = stops.WalkProblem
 pub type TramProblem = network.TramProblem
+pub type GivenProblem = given.GivenProblem
 
 pub const default_rounds = swapping.default_rounds
 
@@ -47,6 +57,15 @@ pub fn plan(depot: Depot, effort: Effort = Effort {}) -> Report fails WalkProble
   checked = network.Network(depot)
   cards.report_of(checked, roster.plan(checked, effort))
 }
+
+// Keeps the given cards that still work, says why any others don't, and plans the rest of the day.
+pub fn plan_around(depot: Depot, keep: [GivenCard], effort: Effort = Effort {}) -> Report
+    fails WalkProblem | TramProblem | GivenProblem {
+  keeping.plan_around(network.Network(depot), keep, effort)
+}
+
+// Reads the cards in a report's JSON, or in the same form written by hand.
+pub fn read_cards(source: [u8]) -> List<GivenCard> fails json.Error { given.read_cards(source) }
 
 // Writes a report as the command prints it.
 pub fn report_text(report: Report) -> Text { printing.report_text(report) }

@@ -2,6 +2,7 @@
 import json { Json }
 import ./clock { Time }
 import ./depot { Terms }
+import ./given { Drive, DropReason, GivenCard }
 import ./legal {
   has_meal_after, has_meal_between, is_meal, keeps_rules, sign_on_time, spell_end, spell_start,
 }
@@ -16,10 +17,21 @@ import ./stops { Stop, depot_stop }
 
 part proofs/cards
 
-pub data Report { cards: List<Card>, uncovered: List<UncoveredWork> }
+// `dropped` and each card's `kept` are none, and so not in the JSON, if the day was planned afresh.
+pub data Report {
+  cards: List<Card>,
+  dropped: List<DroppedDuty>? = none,
+  uncovered: List<UncoveredWork>,
+}
 
 // A card's steps fill the time from signing on to signing off.
-pub data Card { number: Int, paid_minutes: Int, driving_minutes: Int, steps: List<Step> }
+pub data Card {
+  number: Int,
+  kept: Bool? = none,
+  paid_minutes: Int,
+  driving_minutes: Int,
+  steps: List<Step>,
+}
 
 // Only driving has a tram.
 pub data Step { activity: Activity, tram: Text?, start: Time, from: Text, end: Time, to: Text }
@@ -35,7 +47,22 @@ pub table Activity | label: Str {
 
 pub data UncoveredWork { tram: Text, start: Time, from: Text, end: Time, to: Text, reason: Reason }
 
+// A card that was given back, but couldn't be kept.
+pub data DroppedDuty {
+  number: Int,
+  reason: DropReason,
+  // For `not_in_timetable`, the first drive at fault.
+  drive: Drive? = none,
+  // For `already_driven`, the lowest-numbered kept duty that shares a minute with it.
+  other_duty: Int? = none,
+}
+
 pub Report is Json
+
+pub DroppedDuty is Json {
+  skip drive
+  skip other_duty
+}
 
 pub fn report_of(network: Network, roster: Roster) -> Report {
   // A roster that was planned for some other day would give cards that break this one's limits.
@@ -61,7 +88,15 @@ pub fn Report.uncovered_minutes(self) -> Int {
   @uncovered.sum(work => work.end.minutes - work.start.minutes)
 }
 
-fn card_of(network: Network, duty: Duty, number: Int) -> Card {
+pub fn Card.as_given(self) -> GivenCard {
+  GivenCard { number: @number, drives: @steps.filter_map(step => step.drive()) }
+}
+
+pub fn Step.drive(self) -> Drive? {
+  Drive { tram: try @tram, start: @start, from: @from, end: @end, to: @to }
+}
+
+pub fn card_of(network: Network, duty: Duty, number: Int) -> Card {
   claim result.number == number
   claim if duty.is_sound(network) {
     is_true_card(network.depot, result) and show_driving_of(network, result.steps, duty.pieces)

@@ -21,6 +21,7 @@ pub type GivenProblem =
   | number_used_twice(number: Int)
   | no_drive(number: Int)
   | runs_backward(number: Int, start: Time, end: Time)
+  | no_numbers_left(highest: Int)
 
 pub GivenProblem is Shown {
   fn text(self) -> Text {
@@ -30,6 +31,7 @@ pub GivenProblem is Shown {
       :no_drive(number) => "card {number} has no drive"
       :runs_backward(number, start, end) =>
         "card {number} has a drive from {start} to {end}, which doesn't end after it starts"
+      :no_numbers_left(highest) => "there aren't enough numbers after {highest} for the new duties"
     }
   }
 }

@@ -10,8 +10,8 @@ pub type Network {
   pub readonly stops: Stops,
   pub readonly terms: Terms,
   pub readonly tram_names: List<Text>,
-  // All the work that needs a driver, by tram and then by time. A leg is a piece that can't be cut,
-  // since it passes no relief stop on the way.
+  // All the work that still needs a driver, by tram and then by time. A leg is a piece that can't
+  // be cut, since it passes no relief stop on the way.
   pub readonly legs: List<Piece>,
 }
   claim @stops.are_those_of(@depot) and @terms == @depot.terms
@@ -128,6 +128,11 @@ pub fn Network.new(depot: Depot) -> Network {
     tram_names: depot.trams.map(tram => tram.name),
     legs,
   }
+}
+
+// Leaves out the legs that already have a driver.
+pub fn Network.without(self, drivers: Map<Piece, Int>) -> Network {
+  Network { ..self, legs: @legs.filter(leg => not drivers.has(leg)) }
 }
 
 // Joins a tram's workings into runs, which are the spells between its stays in the depot, and

@@ -1,0 +1,73 @@
+import ./audit { some_depot }
+import ./samples { given_card, hourly, network_of, written_drive }
+
+fn around(trams: [Str], cards: [GivenCard]) -> Report {
+  plan_around(network_of(trams), cards, Effort { rounds: 20 })
+}
+
+test "a kept duty gets no more work, and its drives aren't joined" {
+  drives = ["0: 05:00 Depot, 06:00 North", "0: 06:00 North, 07:00 North"]
+  report = around([hourly(5, 8)], [given_card(4, drives.reversed())])
+  expect report.cards.map(card => (card.as_given(), card.kept else panic("it's marked")))
+    == [(given_card(4, drives), true), (given_card(5, ["0: 07:00 North, 08:00 Depot"]), false)]
+}
+
+test "a new duty doesn't drive through a kept one" {
+  report = around([hourly(5, 8)], [given_card(1, ["0: 06:00 North, 07:00 North"])])
+  expect report.cards[1].as_given()
+    == given_card(2, ["0: 05:00 Depot, 06:00 North", "0: 07:00 North, 08:00 Depot"])
+}
+
+test "the earliest drive that's not in the timetable is named" {
+  drives = [
+    "8: 09:00 Depot, 10:00 Depot",
+    "9: 07:00 Depot, 08:00 Depot",
+    "0: 05:00 Depot, 06:00 Depot",
+  ]
+  report = around([hourly(5, 6)], [given_card(3, drives)])
+  expect report.dropped
+    == [DroppedDuty { number: 3, reason: :not_in_timetable, drive: written_drive(drives[1]) }]
+  expect report.cards.map(card => card.number) == [4]
+}
+
+test "the lowest-numbered duty that has some of a card's work is named" {
+  report = around(
+    [hourly(5, 9)],
+    [
+      given_card(9, ["0: 05:00 Depot, 09:00 Depot"]),
+      given_card(3, ["0: 05:00 Depot, 06:00 North"]),
+      given_card(2, ["0: 06:00 North, 07:00 North"]),
+      given_card(4, ["0: 07:00 North, 08:00 North"]),
+    ],
+  )
+
+  expect report.dropped == [DroppedDuty { number: 9, reason: :already_driven, other_duty: 2 }]
+  expect report.cards.map(card => card.number) == [2, 3, 4, 10]
+}
+
+test "the greatest number is only refused if a new duty would have to follow it" {
+  (last, drives) = (Int.max_value(), ["0: 05:00 Depot, 06:00 North"])
+  expect around(["05:00 Depot, 06:00 North"], [given_card(last, drives)]).cards[0].number == last
+  expect around([hourly(5, 7)], [given_card(last - 1, drives)]).cards[1].number == last
+  expect around([hourly(5, 7)], [given_card(last, drives)]) fails GivenProblem.no_numbers_left(_)
+}
+
+test "with no cards, the day is planned as usual" (seed: Int) {
+  network = Network(some_depot(seed, max_trams: 4, max_calls: 7))
+  effort = Effort { rounds: 1, seed }
+  usual = report_of(network, plan(network, effort))
+  expect plan_around(network, [], effort) == Report {
+    cards: usual.cards.map(card => Card { ..card, kept: false }),
+    dropped: [],
+    uncovered: usual.uncovered,
+  }
+}
+
+test "a roster that's given back is kept whole" (seed: Int, rounds: u8, other_seed: Int) {
+  network = Network(some_depot(seed, max_trams: 4, max_calls: 7))
+  first = report_of(network, plan(network, Effort { rounds: seed.floor_mod(3), seed }))
+  effort = Effort { rounds: rounds % 3, seed: other_seed }
+  again = plan_around(network, first.cards.map(card => card.as_given()), effort)
+  expect again.dropped == []
+  expect again.cards[..first.cards.size] == first.cards.map(card => Card { ..card, kept: true })
+}
