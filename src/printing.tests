@@ -3,8 +3,10 @@ import json
 import ./audit { some_depot }
 import ./cards { Activity, report_of }
 import ./clock { Time }
+import ./given { DropReason }
 import ./network { Network }
 import ./roster { Reason, plan }
+import ./samples { written_drive }
 import ./swapping { Effort }
 
 fn some_report(seed: Int) -> Report {
@@ -95,4 +97,29 @@ test "the text says all that the report does, and its last line adds it up" (see
 test "the JSON reads back as the same report" (seed: Int) {
   report = some_report(seed)
   expect json.decode_strict<Report>(json.encode(report)) == report
+}
+
+test "dropped duties come before uncovered work, each with its reason" {
+  drive = written_drive("T\u{1b}\n2: 10:05 D, 13:00 A")
+  var dropped = List.filled_by(6, at => DroppedDuty { number: at + 7, reason: DropReason.all[at] })
+  dropped[0].drive = drive
+  dropped[5].other_duty = 3
+  Drive { start, from, end, to, .. } = copy drive
+  work = UncoveredWork { tram: "T1", start, from, end, to, reason: :too_long }
+  expect report_text(Report { cards: [], dropped, uncovered: [work] }) == """
+    Dropped duties
+      Duty 7   its drive T\u{fffd}\u{fffd}2 10:05-13:00 from D to A isn't in the timetable
+      Duty 8   its drives overlap, or leave too little time to walk between them
+      Duty 9   it has too much driving without a meal
+      Duty 10  it's at work for too long without a meal
+      Duty 11  it's too long from signing on to signing off
+      Duty 12  some of its work is already driven by duty 3
+
+    Uncovered work
+      10:05-13:00  T1  D to A  it runs too long between relief stops for one driver
+
+    0 duties: 0h00 paid, 0h00 driving, 2h55 uncovered
+    0 kept, 6 dropped, 0 new
+
+    """
 }
