@@ -1,6 +1,6 @@
 // The command that drives the library. README.md lists its exit codes.
 import cli
-import duties { Depot, Effort, default_rounds, plan, report_text }
+import duties { Depot, Effort, GivenProblem, Report, default_rounds, plan, report_text }
 import io
 import json
 import system
@@ -8,15 +8,32 @@ import system
 // Cuts a depot's tram workings into driver duties, and prints their cards.
 data Options {
   file: cli.FileOrDash,           // the depot's day, in JSON, or - for standard input
+  keep: cli.FileOrDash?,          // duties to keep, as --json prints them, or - for standard input
   json: Bool,                     // print JSON instead of text
   rounds: Size = default_rounds,  // rounds of swapping: more may find a better roster
   seed: Int = 0,                  // another seed tries other swaps
 }
+  where file.path() is not none or keep is none or keep?.path() is not none,
+    "the kept duties and the depot's day can't both come from standard input"
 
-Options is cli.Cli { file as "FILE" }
+Options is cli.Cli { file as "FILE", keep as "--keep FILE" }
 
-fn read_depot(file: cli.FileOrDash) -> Depot {
-  Depot.from_json(io.reader_or_stdin(file.path()).read_all())
+type KeepError { reason: Text }
+
+KeepError is Shown {
+  fn text(self) -> Text { "the kept duties can't be used: {@reason}" }
+}
+
+fn read_input(file: cli.FileOrDash) -> List<u8> { io.reader_or_stdin(file.path()).read_all() }
+
+fn make_report(options: Options) -> Report {
+  depot = Depot.from_json(read_input(options.file))
+  effort = Effort { rounds: options.rounds, seed: options.seed }
+  file = options.keep else return plan(depot, effort)
+  cards = duties.read_cards(read_input(file)) catch e { fail KeepError { reason: "{e}" } }
+  duties.plan_around(depot, cards, effort) catch GivenProblem(e) {
+    fail KeepError { reason: "{e}" }
+  }
 }
 
 fn report_error(exit_code: u8, message: Str) -> u8 {
@@ -25,12 +42,12 @@ fn report_error(exit_code: u8, message: Str) -> u8 {
 
 fn main() -> u8 {
   options = cli.read<Options>("duties") catch e { return cli.report(e) }
-  effort = Effort { rounds: options.rounds, seed: options.seed }
-  report = plan(read_depot(options.file), effort) catch e { return report_error(2, "{e}") }
+  report = make_report(options) catch e { return report_error(2, "{e}") }
   output = if options.json { json.pretty(json.encode(report)) + "\n" } else { report_text(report) }
   io.with_stdout(add => add(output)) catch e {
     return report_error(3, "the output is incomplete: {e}")
   }
 
-  if report.uncovered.is_empty() { 0 } else { 1 }
+  if not report.uncovered.is_empty() { return 1 }
+  if report.dropped is some(dropped) and not dropped.is_empty() { 4 } else { 0 }
 }
