@@ -54,7 +54,7 @@ fn some_tram(edit rng: random.Rng, name: Str, max_calls: Int) -> Tram {
   Tram { name, workings }
 }
 
-fn needs_driver(depot: Depot, tram: Tram, minute: Int) -> Bool {
+pub fn needs_driver(depot: Depot, tram: Tram, minute: Int) -> Bool {
   at = tram.workings.find_last_where(calls => calls[0].time.minutes <= minute) else return false
   last = tram.workings[at].last() else panic("a working has calls")
   minute < last.time.minutes or (at + 1 < tram.workings.size and last.stop != depot.name)
@@ -91,14 +91,16 @@ fn listed_minutes(depot: Depot, from: Str, to: Str) -> Int? {
   Int((try listed).minutes)
 }
 
-fn walking_minutes(depot: Depot, from: Str, to: Str) -> Int {
+pub fn walking_minutes(depot: Depot, from: Str, to: Str) -> Int {
   if listed_minutes(depot, from, to) is some(minutes) { return minutes }
   there = listed_minutes(depot, from, depot.name) else panic("no walk to the depot")
   onward = listed_minutes(depot, depot.name, to) else panic("no walk from the depot")
   there + onward
 }
 
-fn is_relief(depot: Depot, stop: Str) -> Bool { stop == depot.name or depot.relief_stops.has(stop) }
+pub fn is_relief(depot: Depot, stop: Str) -> Bool {
+  stop == depot.name or depot.relief_stops.has(stop)
+}
 
 fn audit_changes(depot: Depot, step: Step) {
   tram = depot.trams.first_where(tram => step.tram == tram.name) else panic("no such tram")
@@ -179,11 +181,15 @@ fn audit_uncovered(depot: Depot, work: UncoveredWork) {
 fn audit(depot: Depot, effort: Effort) {
   network = Network(depot)
   report = report_of(network, plan(network, effort))
+  audit_report(depot, report)
+  expect report.cards.map(card => card.steps[0].start.minutes).is_sorted()
+}
+
+pub fn audit_report(depot: Depot, report: Report) {
   for tram in depot.trams { audit_cover(depot, report, tram) }
   audit_handovers(report)
   for card in report.cards { audit_card(depot, card) }
   for work in report.uncovered { audit_uncovered(depot, work) }
-  expect report.cards.map(card => card.steps[0].start.minutes).is_sorted()
 }
 
 test "every report passes the audit" (seed: Int, rounds: u8) {
