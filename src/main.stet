@@ -8,7 +8,7 @@ import system
 // Cuts a depot's tram workings into driver duties, and prints their cards.
 data Options {
   file: cli.FileOrDash,           // the depot's day, in JSON, or - for standard input
-  keep: cli.FileOrDash?,          // duties to keep, as --json prints them, or - for standard input
+  keep: cli.FileOrDash?,          // duties to keep, as --json prints them
   json: Bool,                     // print JSON instead of text
   rounds: Size = default_rounds,  // rounds of swapping: more may find a better roster
   seed: Int = 0,                  // another seed tries other swaps

@@ -63,10 +63,17 @@ def minutes_of(time):
     return int(hours) * 60 + int(minutes)
 
 
-def plan_cards(trams, rounds):
+def plan_cards(trams, rounds, keep=None, exit_code=0):
     """Also checks that every minute of running is driven exactly once."""
     command = [os.environ["PROGRAM"], "-", "--json", "--rounds", str(rounds)]
-    cards = json.loads(subprocess.check_output(command, input=depot_json(trams), text=True))["cards"]
+    if keep is not None:
+        with open("keep.json", "w") as file:
+            json.dump({"cards": keep}, file)
+        command += ["--keep", "keep.json"]
+
+    run = subprocess.run(command, input=depot_json(trams), text=True, stdout=subprocess.PIPE)
+    assert run.returncode == exit_code
+    cards = json.loads(run.stdout)["cards"]
     driven = sorted(
         (int(step["tram"]), minute)
         for card in cards
@@ -84,11 +91,23 @@ def plan_cards(trams, rounds):
     return cards
 
 
+def check_keeping(trams, cards):
+    """Gives a roster back as it is, and then after moving one tram by two minutes."""
+    assert plan_cards(trams, 200, cards) == [{**card, "kept": True} for card in cards]
+
+    moved = [[[(time + 2, stop) for time, stop in calls] for calls in trams[0]], *trams[1:]]
+    untouched = [card for card in cards if all(step.get("tram") != "0" for step in card["steps"])]
+    kept = [card for card in plan_cards(moved, 200, cards, exit_code=4) if card["kept"]]
+    assert kept == [{**card, "kept": True} for card in untouched]
+
+
 # The peaks are over a span apart, so each tram needs two drivers at the very least.
 for size, rounds, most_duties in (60, 200, 132), (500, 50, 1125):
     trams = fleet(size)
-    joined, swapped = len(plan_cards(trams, 0)), len(plan_cards(trams, rounds))
+    cards = plan_cards(trams, rounds)
+    joined, swapped = len(plan_cards(trams, 0)), len(cards)
     assert swapped <= most_duties < joined, f"{size} trams: {joined} duties, then {swapped}"
+    check_keeping(trams, cards)
 
 
 def measures(days, relief, interval):

@@ -15,9 +15,13 @@ fn main() {
   terms = Terms { max_continuous_driving: 240, min_meal: 40, max_without_meal: 300, max_span: 600 }
   calls = [300, 480].map(minutes => Call { time: Time { minutes }, stop: "Depot" })
   depot = Depot { name: "Depot", terms, trams: [Tram { name: "A", workings: [calls] }] }
-  Console.print("{duties.plan(depot).paid_minutes()} minutes paid")
+  report = duties.plan(depot)
+  again = duties.plan_around(depot, report.cards.map(card => card.as_given()))
+  kept = again.cards.count(card => card.kept == true)
+  Console.print("{report.paid_minutes()} minutes paid, {kept} kept")
 }
 END
 
 output=$(stet run)
-[ "$output" = "180 minutes paid" ] || { echo "expected 180 minutes paid, but got: $output"; exit 1; }
+expected="180 minutes paid, 1 kept"
+[ "$output" = "$expected" ] || { echo "expected $expected, but got: $output"; exit 1; }

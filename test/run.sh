@@ -26,6 +26,12 @@ expect_exit 0 "$PROGRAM" "$demo"
 expect_text out '7 duties: '
 expect_text out '38h52 driving, 0h00 uncovered'
 
+"$PROGRAM" "$demo" --json --rounds 0 > roster.json
+expect_exit 0 "$PROGRAM" "$demo" --keep roster.json
+expect_text out '9 kept, 0 dropped, 0 new'
+expect_exit 0 "$PROGRAM" "$demo" --keep - < roster.json
+expect_text out '9 kept, 0 dropped, 0 new'
+
 expect_exit 2 "$PROGRAM" missing
 expect_text err 'no such file or folder'
 
