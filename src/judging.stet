@@ -1,11 +1,38 @@
 // Judging a card that's given back, against today's trams, walks and terms.
 import ./clock { Time }
 import ./given { Drive, DropReason }
-import ./legal { arrival_time, has_relief_ends, is_meal, sign_off_time, sign_on_time }
+import ./keep_promises {
+  at_work_since, drives_too_long, driving_since_meal, eats_too_late, first_broken_rule,
+  fits_timetable, free_after, has_rival_stop, rest_before,
+}
+import ./legal {
+  arrival_time, changes_at_relief_stops, has_meal_between, has_time_to_walk, has_meal_in_time,
+  has_relief_ends, is_meal, keeps_rules, rest_after, sign_off_time, sign_on_time, spell_end,
+  spell_start,
+}
 import ./network { Network }
-import ./pieces { Piece, stretch_between }
+import ./pieces { Piece, TramMinute, are_filling, driving_minutes, stretch_between, times_covered }
 
-pub fn drive_of(network: Network, piece: Piece) -> Drive {
+part proofs/judging
+
+pub spec fn drives_of(network: Network, pieces: [Piece]) -> [Drive] {
+  pieces.map(piece => as_drive(network, piece))
+}
+
+// This is `drive_of` for claims, which need a value for any piece.
+pub spec fn as_drive(network: Network, piece: Piece) -> Drive {
+  Drive {
+    tram: network.tram_names.get(piece.tram) else "",
+    start: Time { minutes: piece.start.time },
+    from: network.stops.names.get(piece.start.stop) else "",
+    end: Time { minutes: piece.end.time },
+    to: network.stops.names.get(piece.end.stop) else "",
+  }
+}
+
+fn drive_of(network: Network, piece: Piece) -> Drive {
+  claim result == as_drive(network, piece)
+
   Drive {
     tram: network.tram_names[piece.tram],
     start: Time { minutes: piece.start.time },
@@ -17,8 +44,23 @@ pub fn drive_of(network: Network, piece: Piece) -> Drive {
 
 // Returns none if the drive isn't in the timetable.
 pub fn piece_of(network: Network, drive: Drive) -> Piece? {
+  spec is_ready = network.has_every_leg() and drive.start.minutes < drive.end.minutes
+  spec is_plain = fits_timetable(network.depot, drive) and not has_rival_stop(network.depot, drive)
+
+  claim if result is some(piece) {
+    piece.follows(network.legs)
+      and has_relief_ends(network, piece)
+      and as_drive(network, piece) == drive
+  }
+
+  claim if is_ready and result is not none { fits_timetable(network.depot, drive) }
+  claim if is_ready and is_plain { result is not none }
+
   tram = try network.tram_names.find(drive.tram)
+  proof if is_ready and is_plain { fitting_drive_is_whole_legs(network, tram, drive) }
   piece = try stretch_between(network.legs, tram, drive.start.minutes, drive.end.minutes)
+  proof if is_plain { stretch_has_its_stops(network, piece, drive) }
+  proof if is_ready and has_relief_ends(network, piece) { stretch_fits_timetable(network, piece) }
   if has_relief_ends(network, piece) and drive_of(network, piece) == drive { piece } else { none }
 }
 
@@ -26,12 +68,26 @@ pub fn piece_of(network: Network, drive: Drive) -> Piece? {
 // fault in the day, which is quicker, but a later one may be for an earlier reason.
 pub fn broken_rule(network: Network, pieces: [Piece]) -> DropReason? {
   require pieces.size > 0
+  proved require changes_at_relief_stops(network, pieces)
 
+  spec depot = network.depot
+  spec drives = drives_of(network, pieces)
+
+  claim result == first_broken_rule(depot, drives)
+  claim if result is none { keeps_rules(network, pieces) }
+
+  proof drives_keep_same_times(network, pieces)
   terms = network.terms
   signs_on = sign_on_time(network, pieces[0])
   signs_off = sign_off_time(network, pieces[pieces.size - 1])
-  var working_since = signs_on, driving = 0, drives_too_long = false, eats_too_late = false
+  var working_since = signs_on, driving = 0, is_overworked = false, is_hungry = false
   for at, piece in pieces {
+    invariant working_since == at_work_since(depot, drives, max(at - 1, 0))
+    invariant driving == if at == 0 { 0 } else { driving_since_meal(depot, drives, at - 1) }
+    invariant every gap in 1..min(at + 1, pieces.size) { rest_before(depot, drives, gap) >= 0 }
+    invariant is_overworked == any done in 0..at { drives_too_long(depot, drives, done) }
+    invariant is_hungry == any done in 0..at { eats_too_late(depot, drives, done) }
+
     if at > 0 and is_meal(network, pieces[at - 1], piece) {
       (working_since, driving) = (piece.start.time, 0)
     }
@@ -43,11 +99,12 @@ pub fn broken_rule(network: Network, pieces: [Piece]) -> DropReason? {
     }
 
     driving += piece.minutes()
-    if driving > terms.max_continuous_driving { drives_too_long = true }
-    if free_at - working_since > terms.max_without_meal { eats_too_late = true }
+    if driving > terms.max_continuous_driving { is_overworked = true }
+    if free_at - working_since > terms.max_without_meal { is_hungry = true }
   }
 
-  if drives_too_long { return :too_much_driving }
-  if eats_too_late { return :late_meal }
+  if is_overworked { return :too_much_driving }
+  if is_hungry { return :late_meal }
+  proof unbroken_rules_are_kept(network, pieces, drives)
   if signs_off - signs_on > terms.max_span { :over_span } else { none }
 }

@@ -24,7 +24,7 @@ pub spec fn has_time_to_walk(network: Network, pieces: [Piece]) -> Bool {
 
 // However far back one looks from a piece, either there was a meal or the work is within the
 // limits.
-spec fn has_meal_in_time(network: Network, pieces: [Piece], last: Int) -> Bool {
+pub spec fn has_meal_in_time(network: Network, pieces: [Piece], last: Int) -> Bool {
   require 0 <= last < pieces.size
 
   every first in 0..last + 1 {

@@ -87,14 +87,15 @@ spec fn is_out_for(depot: Depot, tram: Tram, at: Int, time: Int) -> Bool {
 
 spec fn end_time(working: Working) -> Int { working[working.size - 1].time.minutes }
 
+pub spec fn Network.has_every_leg(self) -> Bool {
+  every minute: TramMinute {
+    times_covered(@legs, minute) == Int(needs_driver(@depot, minute))
+  }
+}
+
 pub fn Network.new(depot: Depot) -> Network {
   claim succeeds == depot.is_sound()
-  claim if succeeds { result.depot == depot }
-  claim if succeeds {
-    every minute: TramMinute {
-      times_covered(result.legs, minute) == Int(needs_driver(depot, minute))
-    }
-  }
+  claim if succeeds { result.depot == depot and result.has_every_leg() }
 
   stops = Stops(depot)
   var names = Set<Text>(), legs = List<Piece>()

@@ -164,12 +164,36 @@ pub fn first_leg_from(legs: [Piece], tram: Size, time: Int) -> Size {
   legs.partition_point(leg => leg.tram < tram or (leg.tram == tram and leg.start.time < time))
 }
 
+// Says whether a tram's legs fill the time from one of their starts until one of their ends.
+pub spec fn are_filling(legs: [Piece], tram: Size, from: Int, until: Int) -> Bool {
+  from < until
+    and (any leg in legs { leg.tram == tram and leg.start.time == from })
+    and (any leg in legs { leg.tram == tram and leg.end.time == until })
+    and every time in from..until { is_running(legs, tram, time) }
+}
+
 // Joins a tram's legs from one time until another. Returns none unless they fill just that time.
 pub fn stretch_between(legs: [Piece], tram: Size, from: Int, until: Int) -> Piece? {
+  claim if result is some(piece) {
+    piece.tram == tram
+      and piece.start.time == from
+      and piece.end.time == until
+      and piece.follows(legs)
+  }
+
+  claim if in_order(legs) and are_filling(legs, tram, from, until) { result is not none }
+
   first = first_leg_from(legs, tram, from)
   var stretch = try legs.get(first)
   if stretch.tram != tram or stretch.start.time != from { return none }
-  for leg in legs[first + 1..] {
+  for at in first + 1..legs.size {
+    invariant stretch.tram == tram and stretch.start.time == from and stretch.follows(legs)
+    invariant legs[at - 1].tram == tram and stretch.end == legs[at - 1].end
+    invariant if in_order(legs) and are_filling(legs, tram, from, until) {
+      stretch.end.time <= until
+    }
+
+    leg = legs[at]
     if stretch.end.time >= until or not stretch.runs_into(leg) { break }
     stretch = Piece { ..stretch, end: leg.end }
   }

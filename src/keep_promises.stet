@@ -1,0 +1,100 @@
+// What a report promises about the cards that were given back, for claims. Like promises.stet, it
+// uses only the cards and what the depot supplied.
+import ./depot { Depot, Tram }
+import ./given { Drive, DropReason }
+import ./network { needs_driver }
+import ./pieces { TramMinute }
+
+// The drive's tram needs a driver all the way, and calls at a relief stop at each end, as it says.
+pub spec fn fits_timetable(depot: Depot, drive: Drive) -> Bool {
+  depot.is_relief(drive.from) and depot.is_relief(drive.to) and any number, tram in depot.trams {
+    tram.name == drive.tram
+      and tram.calls_at(drive.start.minutes, drive.from)
+      and tram.calls_at(drive.end.minutes, drive.to)
+      and every time in drive.start.minutes..drive.end.minutes {
+        needs_driver(depot, TramMinute { tram: number, time })
+      }
+  }
+}
+
+// Drivers change at only one relief stop in a minute. The claims don't say which of several.
+pub spec fn has_rival_stop(depot: Depot, drive: Drive) -> Bool {
+  any tram in depot.trams {
+    tram.name == drive.tram
+      and (calls_elsewhere(depot, tram, drive.start.minutes, drive.from)
+        or calls_elsewhere(depot, tram, drive.end.minutes, drive.to))
+  }
+}
+
+pub spec fn calls_elsewhere(depot: Depot, tram: Tram, time: Int, stop: Str) -> Bool {
+  any working in tram.workings {
+    any call in working {
+      call.time.minutes == time and depot.is_relief(call.stop) and call.stop != stop
+    }
+  }
+}
+
+// The first reason why one driver can't work these drives, which are in order of starting.
+pub spec fn first_broken_rule(depot: Depot, drives: [Drive]) -> DropReason? {
+  require drives.size > 0
+
+  (terms, count) = (depot.terms, drives.size)
+  if any at in 1..count { rest_before(depot, drives, at) < 0 } { return :no_time_to_walk }
+  if any at in 0..count { drives_too_long(depot, drives, at) } { return :too_much_driving }
+  if any at in 0..count { eats_too_late(depot, drives, at) } { return :late_meal }
+  span = free_after(depot, drives, count - 1) - at_work_since(depot, drives, 0)
+  if span > terms.max_span { :over_span } else { none }
+}
+
+pub spec fn drives_too_long(depot: Depot, drives: [Drive], at: Int) -> Bool {
+  require 0 <= at < drives.size
+
+  driving_since_meal(depot, drives, at) > depot.terms.max_continuous_driving
+}
+
+pub spec fn eats_too_late(depot: Depot, drives: [Drive], at: Int) -> Bool {
+  require 0 <= at < drives.size
+
+  free_after(depot, drives, at) - at_work_since(depot, drives, at) > depot.terms.max_without_meal
+}
+
+// When the driver has walked from a drive to the next, or has walked back and signed off.
+pub spec fn free_after(depot: Depot, drives: [Drive], at: Int) -> Int {
+  require 0 <= at < drives.size
+
+  drive = drives[at]
+  drive.end.minutes
+    + if at + 1 < drives.size {
+      depot.walking_time(drive.to, drives[at + 1].from)
+    } else {
+      depot.walking_time(drive.to, depot.name) + depot.terms.sign_off
+    }
+}
+
+pub spec fn rest_before(depot: Depot, drives: [Drive], at: Int) -> Int {
+  require 0 < at < drives.size
+
+  drives[at].start.minutes - free_after(depot, drives, at - 1)
+}
+
+// The end of the last meal before a drive, or else the start of signing on.
+pub spec fn at_work_since(depot: Depot, drives: [Drive], at: Int) -> Int {
+  require 0 <= at < drives.size
+
+  start = drives[at].start.minutes
+  if at == 0 {
+    return start - depot.walking_time(depot.name, drives[0].from) - depot.terms.sign_on
+  }
+
+  if rest_before(depot, drives, at) >= depot.terms.min_meal { return start }
+  at_work_since(depot, drives, at - 1)
+}
+
+// This includes the drive at `at`.
+pub spec fn driving_since_meal(depot: Depot, drives: [Drive], at: Int) -> Int {
+  require 0 <= at < drives.size
+
+  minutes = drives[at].end.minutes - drives[at].start.minutes
+  if at == 0 or rest_before(depot, drives, at) >= depot.terms.min_meal { return minutes }
+  driving_since_meal(depot, drives, at - 1) + minutes
+}
