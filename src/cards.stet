@@ -3,6 +3,7 @@ import json { Json }
 import ./clock { Time }
 import ./depot { Terms }
 import ./given { Drive, DropReason, GivenCard }
+import ./judging { as_drive, drives_of }
 import ./legal {
   has_meal_after, has_meal_between, is_meal, keeps_rules, sign_on_time, spell_end, spell_start,
 }
@@ -10,7 +11,8 @@ import ./network { Network, is_call_of }
 import ./pay { minutes_worked }
 import ./pieces { Piece, TramMinute, all_follow, driving_minutes, times_covered }
 import ./promises {
-  has_true_entries, is_duty_so_far, is_true_card, is_whole_duty, times_driven, times_shown,
+  drives_on, has_true_entries, is_duty_so_far, is_true_card, is_whole_duty, times_driven,
+  times_shown,
 }
 import ./roster { Duty, Reason, Roster, Uncovered }
 import ./stops { Stop, depot_stop }

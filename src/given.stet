@@ -36,10 +36,40 @@ pub GivenProblem is Shown {
   }
 }
 
+// Says whether the cards have to be accepted. Any others have to be refused.
+pub spec fn are_sound(cards: [GivenCard]) -> Bool {
+  (every card in cards { card.is_sound() }) and every later, card in cards {
+    every earlier in 0..later { cards[earlier].number != card.number }
+  }
+}
+
+pub spec fn GivenCard.is_sound(self) -> Bool {
+  @number >= 1
+    and @drives.size > 0
+    and every drive in @drives { drive.start.minutes < drive.end.minutes }
+}
+
+pub spec fn GivenCard.drives_in_order(self) -> [Drive] {
+  @drives.sorted_by(drive => drive.start.minutes)
+}
+
 // Puts the cards in order of number, and refuses any that make no sense whatever the timetable.
 pub fn checked_in_order(given: [GivenCard]) -> List<GivenCard> fails GivenProblem {
+  claim succeeds == are_sound(given)
+  claim if succeeds { is_permutation(result, given) }
+  claim if succeeds {
+    every later, card in result {
+      every earlier in 0..later { result[earlier].number < card.number }
+    }
+  }
+
   cards = given.sorted_by(card => card.number)
   for at, card in cards {
+    invariant every done in 0..at {
+      cards[done].is_sound()
+        and every earlier in 0..done { cards[earlier].number < cards[done].number }
+    }
+
     number = card.number
     if number < 1 { fail GivenProblem.number_below_one(number) }
     if at > 0 and cards[at - 1].number == number { fail GivenProblem.number_used_twice(number) }

@@ -2,6 +2,7 @@
 // uses none of the planner's rules or tables, so that a slip in those can't hide here too.
 import ./cards { Card, Report, Step, UncoveredWork }
 import ./depot { Depot, Terms }
+import ./given { Drive }
 import ./network { needs_driver }
 import ./pieces { TramMinute }
 
@@ -163,3 +164,5 @@ pub spec fn has_meal(steps: [Step]) -> Bool {
 pub spec fn pay_for(terms: Terms, steps: [Step]) -> Int {
   max(time_on_duty(steps) - if has_meal(steps) { terms.min_meal } else { 0 }, terms.min_paid)
 }
+
+pub spec fn drives_on(steps: [Step]) -> [Drive] { steps.filter_map(step => step.drive()) }

@@ -44,11 +44,11 @@ spec fn show_whole_duty(network: Network, steps: [Step], pieces: [Piece]) -> Boo
     and show_driving_of(network, steps, pieces)
 }
 
-// Says whether the steps drive the same minutes of the same trams as the pieces do.
+// Says whether the steps have a drive for each piece, and so the same minutes of the same trams.
 spec fn show_driving_of(network: Network, steps: [Step], pieces: [Piece]) -> Bool {
   opaque
 
-  every minute: TramMinute {
+  drives_on(steps) == drives_of(network, pieces) and every minute: TramMinute {
     if network.tram_names.get(minute.tram) is some(name) {
       times_driven(steps, name, minute.time) == times_covered(pieces, minute)
     }
@@ -58,6 +58,7 @@ spec fn show_driving_of(network: Network, steps: [Step], pieces: [Piece]) -> Boo
 proof fn one_more_piece(network: Network, steps: [Step], step: Step, pieces: [Piece], at: Int) {
   require 0 <= at < pieces.size, step.tram == network.tram_names.get(pieces[at].tram)
   require step.start.minutes == pieces[at].start.time, step.end.minutes == pieces[at].end.time
+  require step.drive() == as_drive(network, pieces[at])
 
   claim if show_driving_of(network, steps, pieces[..at]) {
     show_driving_of(network, steps + [step], pieces[..at + 1])
