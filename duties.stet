@@ -6,10 +6,11 @@ import ./src/cards
 import ./src/clock
 import ./src/depot as input
 import ./src/given
+import ./src/keep_promises { accounts_for_each_card }
 import ./src/keeping
 import ./src/network
 import ./src/printing
-import ./src/promises { has_true_entries, lists_each_minute_once }
+import ./src/promises { has_true_entries, is_planned_afresh, lists_each_minute_once }
 import ./src/roster
 import ./src/stops
 import ./src/swapping
@@ -51,7 +52,9 @@ pub const default_rounds = swapping.default_rounds
 pub fn plan(depot: Depot, effort: Effort = Effort {}) -> Report fails WalkProblem | TramProblem {
   claim succeeds == depot.is_sound()
   claim if succeeds {
-    lists_each_minute_once(depot, result) and has_true_entries(depot, result)
+    lists_each_minute_once(depot, result)
+      and has_true_entries(depot, result)
+      and is_planned_afresh(result)
   }
 
   checked = network.Network(depot)
@@ -61,6 +64,18 @@ pub fn plan(depot: Depot, effort: Effort = Effort {}) -> Report fails WalkProble
 // Keeps the given cards that still work, says why any others don't, and plans the rest of the day.
 pub fn plan_around(depot: Depot, keep: [GivenCard], effort: Effort = Effort {}) -> Report
     fails WalkProblem | TramProblem | GivenProblem {
+  spec is_sound = depot.is_sound() and given.are_sound(keep)
+
+  claim is_sound or fails
+
+  // Higher numbers than these might leave none for the new duties.
+  claim if is_sound and every card in keep { card.number <= 1 << 62 } { succeeds }
+  claim if succeeds {
+    lists_each_minute_once(depot, result)
+      and has_true_entries(depot, result)
+      and accounts_for_each_card(depot, keep, result)
+  }
+
   keeping.plan_around(network.Network(depot), keep, effort)
 }
 

@@ -11,8 +11,8 @@ import ./network { Network, is_call_of }
 import ./pay { minutes_worked }
 import ./pieces { Piece, TramMinute, all_follow, driving_minutes, times_covered }
 import ./promises {
-  drives_on, has_true_entries, is_duty_so_far, is_true_card, is_whole_duty, times_driven,
-  times_shown,
+  drives_on, has_true_entries, is_duty_so_far, is_planned_afresh, is_true_card, is_whole_duty,
+  times_driven, times_shown,
 }
 import ./roster { Duty, Reason, Roster, Uncovered }
 import ./stops { Stop, depot_stop }
@@ -70,7 +70,7 @@ pub fn report_of(network: Network, roster: Roster) -> Report {
   // A roster that was planned for some other day would give cards that break this one's limits.
   proved require roster.is_sound(network)
 
-  claim has_true_entries(network.depot, result)
+  claim has_true_entries(network.depot, result) and is_planned_afresh(result)
   claim every minute: TramMinute {
     if network.tram_names.get(minute.tram) is some(name) {
       times_shown(result, name, minute.time) == roster.times_listed(minute)
@@ -99,7 +99,7 @@ pub fn Step.drive(self) -> Drive? {
 }
 
 pub fn card_of(network: Network, duty: Duty, number: Int) -> Card {
-  claim result.number == number
+  claim result.number == number and result.kept is none
   claim if duty.is_sound(network) {
     is_true_card(network.depot, result) and show_driving_of(network, result.steps, duty.pieces)
   }

@@ -49,7 +49,10 @@ pub spec fn GivenCard.is_sound(self) -> Bool {
     and every drive in @drives { drive.start.minutes < drive.end.minutes }
 }
 
-pub spec fn GivenCard.drives_in_order(self) -> [Drive] {
+pub fn GivenCard.drives_in_order(self) -> List<Drive> {
+  claim is_permutation(result, @drives)
+  claim every at in 1..result.size { result[at - 1].start.minutes <= result[at].start.minutes }
+
   @drives.sorted_by(drive => drive.start.minutes)
 }
 

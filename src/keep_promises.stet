@@ -1,9 +1,108 @@
 // What a report promises about the cards that were given back, for claims. Like promises.stet, it
 // uses only the cards and what the depot supplied.
+import ./cards { Card, DroppedDuty, Report }
 import ./depot { Depot, Tram }
-import ./given { Drive, DropReason }
+import ./given { Drive, DropReason, GivenCard }
 import ./network { needs_driver }
 import ./pieces { TramMinute }
+import ./promises { drives_on, times_driven }
+
+pub spec fn accounts_for_each_card(depot: Depot, given: [GivenCard], report: Report) -> Bool {
+  dropped = report.dropped else return false
+  is_kept_or_dropped(given, report.cards, dropped)
+    and are_all_given(given, report.cards)
+    and are_true_drops(depot, given, report.cards, dropped)
+    and are_numbered_on(highest_number(given), report.cards)
+    and every at in 1..dropped.size { dropped[at - 1].number < dropped[at].number }
+}
+
+// Each given card is one or the other, and never both.
+pub spec fn is_kept_or_dropped(given: [GivenCard], cards: [Card], dropped: [DroppedDuty]) -> Bool {
+  (every old_card in given {
+    (any card in cards { comes_back_as(old_card, card) })
+      or any duty in dropped { duty.number == old_card.number }
+  })
+    and every duty in dropped {
+      every card in cards { card.number != duty.number }
+    }
+}
+
+pub spec fn comes_back_as(given: GivenCard, card: Card) -> Bool {
+  card.kept == true
+    and card.number == given.number
+    and drives_on(card.steps) == given.drives_in_order()
+}
+
+// No other card is called kept.
+pub spec fn are_all_given(given: [GivenCard], cards: [Card]) -> Bool {
+  every card in cards {
+    card.kept == false or any old_card in given { comes_back_as(old_card, card) }
+  }
+}
+
+pub spec fn highest_number(given: [GivenCard]) -> Int {
+  given.map(card => card.number).max() else 0
+}
+
+// The cards are in order of number, and the new ones go on from `highest` with no gaps.
+pub spec fn are_numbered_on(highest: Int, cards: [Card]) -> Bool {
+  every at, card in cards {
+    previous = if at == 0 { 0 } else { cards[at - 1].number }
+    previous < card.number and (card.kept == true or card.number == max(previous, highest) + 1)
+  }
+}
+
+pub spec fn are_true_drops(
+  depot: Depot,
+  given: [GivenCard],
+  cards: [Card],
+  dropped: [DroppedDuty],
+) -> Bool {
+  every duty in dropped {
+    any old_card in given {
+      old_card.number == duty.number
+        and is_true_drop(depot, old_card.drives_in_order(), cards, duty)
+    }
+  }
+}
+
+// The reason applies, and no earlier one does.
+pub spec fn is_true_drop(depot: Depot, drives: [Drive], cards: [Card], duty: DroppedDuty) -> Bool {
+  if drives.size == 0 { return false }
+  if duty.reason is :not_in_timetable {
+    return duty.drive is some(drive) and is_first_misfit(depot, drives, drive)
+  }
+
+  (every drive in drives { fits_timetable(depot, drive) })
+    and if duty.reason is :already_driven {
+      first_broken_rule(depot, drives) is none
+        and duty.other_duty is some(other)
+        and other < duty.number
+        and is_first_to_share(cards, drives, other)
+    } else {
+      first_broken_rule(depot, drives) == duty.reason
+    }
+}
+
+pub spec fn is_first_misfit(depot: Depot, drives: [Drive], drive: Drive) -> Bool {
+  (not fits_timetable(depot, drive) or has_rival_stop(depot, drive)) and any at in 0..drives.size {
+    drives[at] == drive and every earlier in 0..at { fits_timetable(depot, drives[earlier]) }
+  }
+}
+
+pub spec fn is_first_to_share(cards: [Card], drives: [Drive], number: Int) -> Bool {
+  (any card in cards {
+    card.number == number and card.kept == true and shares_a_minute(card, drives)
+  }) and every card in cards { card.number >= number or not shares_a_minute(card, drives) }
+}
+
+pub spec fn shares_a_minute(card: Card, drives: [Drive]) -> Bool {
+  any drive in drives {
+    any time in drive.start.minutes..drive.end.minutes {
+      times_driven(card.steps, drive.tram, time) > 0
+    }
+  }
+}
 
 // The drive's tram needs a driver all the way, and calls at a relief stop at each end, as it says.
 pub spec fn fits_timetable(depot: Depot, drive: Drive) -> Bool {

@@ -1,29 +1,55 @@
 // Keeping the duties that drivers already have, and planning the rest of the day around them.
-import ./cards { Card, DroppedDuty, Report, card_of, report_of }
-import ./given { GivenCard, GivenProblem, checked_in_order }
-import ./judging { broken_rule, piece_of }
+import ./cards { Card, DroppedDuty, Report, UncoveredWork, card_of, report_of, show_driving_of }
+import ./given { Drive, GivenCard, GivenProblem, are_sound, checked_in_order }
+import ./judging { as_drive, broken_rule, drives_of, piece_of }
+import ./keep_promises {
+  accounts_for_each_card, are_all_given, are_numbered_on, are_true_drops, comes_back_as,
+  fits_timetable, highest_number, is_first_misfit, is_first_to_share, is_kept_or_dropped,
+  is_true_drop, shares_a_minute,
+}
+import ./legal { changes_at_relief_stops, has_time_to_walk, keeps_rules }
 import ./network { Network }
 import ./pay { paid_minutes }
-import ./pieces { Piece, legs_of }
+import ./pieces { Piece, TramMinute, all_follow, in_order, legs_of, times_covered }
+import ./promises {
+  drives_on, has_true_entries, is_true_card, lists_each_minute_once, times_driven, times_shown,
+}
 import ./roster { Duty, plan }
 import ./swapping { Effort }
 
+part proofs/keeping
+
 pub fn plan_around(network: Network, given: [GivenCard], effort: Effort) -> Report {
+  proved require network.has_every_leg()
+
+  claim are_sound(given) or fails
+  claim if are_sound(given) and every card in given { card.number <= 1 << 62 } { succeeds }
+  claim if succeeds { has_true_entries(network.depot, result) }
+  claim if succeeds { lists_each_minute_once(network.depot, result) }
+  claim if succeeds { accounts_for_each_card(network.depot, given, result) }
+
   cards = checked_in_order(given)
-  var judged = Judged {}
-  for card in cards { judged.add(network, card) }
+  judged = judge(network, cards)
 
   // The planner is only shown the work that's left, so it can't touch a kept duty.
   rest = network.without(judged.drivers)
   planned = report_of(rest, plan(rest, effort))
-  Report {
-    cards: judged.kept + numbered_after(cards.last()?.number else 0, planned.cards),
-    dropped: judged.dropped,
-    uncovered: planned.uncovered,
-  }
+  new_cards = numbered_after(cards.last()?.number else 0, planned.cards)
+  report = judged.report_with(new_cards, planned.uncovered)
+  proof last_is_highest(given, cards)
+  proof new_cards_change_no_verdict(network, given, cards, judged, new_cards, report)
+  proof each_minute_is_kept_or_planned(network, rest, judged, planned, new_cards, report)
+  report
 }
 
 fn numbered_after(highest: Int, cards: [Card]) -> List<Card> {
+  claim succeeds == (highest + cards.size <= Int.max_value())
+  claim if succeeds {
+    result.size == cards.size and every at, card in result {
+      card.number == highest + at + 1 and card.kept == false and has_same_work(card, cards[at])
+    }
+  }
+
   if highest > Int.max_value() - cards.size { fail GivenProblem.no_numbers_left(highest) }
   List.filled_by(cards.size, at => Card { ..cards[at], number: highest + at + 1, kept: false })
 }
@@ -36,24 +62,109 @@ type Judged {
   drivers: Map<Piece, Int> = Map(),
 }
 
+fn Judged.report_with(self, new_cards: [Card], uncovered: [UncoveredWork]) -> Report {
+  Report { cards: @kept + new_cards, dropped: @dropped, uncovered }
+}
+
+fn judge(network: Network, cards: [GivenCard]) -> Judged {
+  proved require network.has_every_leg(), are_ready(cards)
+
+  claim result.knows_drivers(network) and result.accounts_for(network, cards)
+
+  var judged = Judged {}
+  for at, card in cards {
+    invariant judged.knows_drivers(network) and judged.accounts_for(network, cards[..at])
+
+    spec before = judged
+    judged.add(network, card)
+    proof one_more_verdict(network, cards[..at], card, before, judged)
+    prove cards[..at] + [card] == cards[..at + 1]
+  }
+
+  judged
+}
+
 fn Judged.add(edit self, network: Network, card: GivenCard) {
+  proved require network.has_every_leg(), card.is_sound(), @knows_drivers(network)
+  proved require every earlier in @kept { earlier.number < card.number }
+
+  claim @knows_drivers(network) and @adds_verdict(network, old self, card)
+
   number = card.number
+  drives = card.drives_in_order()
   var pieces = List<Piece>()
-  for drive in card.drives.sorted_by(drive => drive.start.minutes) {
-    pieces.push(piece_of(network, drive)
-      else return @dropped.push(DroppedDuty { number, reason: :not_in_timetable, drive }))
+  for at, drive in drives {
+    invariant drives_of(network, pieces) == drives[..at]
+    invariant all_follow(pieces, network.legs) and changes_at_relief_stops(network, pieces)
+    invariant every earlier in 0..at { fits_timetable(network.depot, drives[earlier]) }
+
+    piece = piece_of(network, drive)
+      else return @dropped.push(DroppedDuty { number, reason: :not_in_timetable, drive })
+
+    pieces.push(piece)
   }
 
+  prove drives_of(network, pieces) == card.drives_in_order()
   if broken_rule(network, pieces) is some(reason) {
-    return @dropped.push(DroppedDuty { number, reason })
+    @dropped.push(DroppedDuty { number, reason })
+  } else if @first_driver(network, pieces) is some(other_duty) {
+    @dropped.push(DroppedDuty { number, reason: :already_driven, other_duty })
+  } else {
+    @keep(network, number, pieces)
+  }
+}
+
+// Finds the lowest-numbered kept duty that has any of this work.
+fn Judged.first_driver(self, network: Network, pieces: [Piece]) -> Int? {
+  proved require @knows_drivers(network), all_follow(pieces, network.legs)
+
+  claim if result is some(number) { is_first_to_share(@kept, drives_of(network, pieces), number) }
+  claim if result is none { @are_free(network, pieces) }
+
+  legs = legs_in(network, pieces)
+  first = legs.filter_map(leg => @drivers.get(leg)).min()
+  proof lowest_driver_is_first_to_share(network, self, pieces, legs, first)
+  first
+}
+
+fn Judged.keep(edit self, network: Network, number: Int, pieces: [Piece]) {
+  proved require keeps_rules(network, pieces), all_follow(pieces, network.legs)
+  proved require @knows_drivers(network), @are_free(network, pieces)
+  proved require every earlier in @kept { earlier.number < number }
+
+  claim @knows_drivers(network) and @dropped == old @dropped
+  claim @kept.last() is some(card)
+    and @kept == old @kept + [card]
+    and card.number == number
+    and card.kept == true
+    and drives_on(card.steps) == drives_of(network, pieces)
+
+  spec before = self
+  legs = legs_in(network, pieces)
+  for at, leg in legs {
+    invariant every other: Piece {
+      @drivers.get(other) == if legs[..at].has(other) { number } else { before.drivers.get(other) }
+    }
+
+    @drivers[leg] = number
   }
 
-  legs = pieces.flat_map(piece => legs_of(network.legs, piece))
-  if legs.filter_map(leg => @drivers.get(leg)).min() is some(other_duty) {
-    return @dropped.push(DroppedDuty { number, reason: :already_driven, other_duty })
-  }
-
-  for leg in legs { @drivers[leg] = number }
   duty = Duty { pieces, paid_minutes: paid_minutes(network, pieces) }
   @kept.push(Card { ..card_of(network, duty, number), kept: true })
+  proof one_more_driver(network, before, self, pieces, legs, @kept[before.kept.size])
+}
+
+fn legs_in(network: Network, pieces: [Piece]) -> List<Piece> {
+  proved require all_follow(pieces, network.legs)
+
+  claim are_legs_of(network, result, pieces)
+
+  var legs = List<Piece>()
+  for at, piece in pieces {
+    invariant are_legs_of(network, legs, pieces[..at])
+
+    legs.append(legs_of(network.legs, piece))
+  }
+
+  legs
 }

@@ -133,6 +133,9 @@ pub fn Network.new(depot: Depot) -> Network {
 
 // Leaves out the legs that already have a driver.
 pub fn Network.without(self, drivers: Map<Piece, Int>) -> Network {
+  claim result.depot == @depot and result.tram_names == @tram_names
+  claim result.legs == @legs.filter(leg => not drivers.has(leg))
+
   Network { ..self, legs: @legs.filter(leg => not drivers.has(leg)) }
 }
 

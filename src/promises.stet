@@ -25,11 +25,16 @@ pub spec fn times_driven(steps: [Step], tram: Str, time: Int) -> Int {
   steps.count(step => step.tram == tram and step.start.minutes <= time < step.end.minutes)
 }
 
+// The cards are numbered from 1, and nothing is marked as kept or dropped.
+pub spec fn is_planned_afresh(report: Report) -> Bool {
+  report.dropped is none
+    and every at, card in report.cards { card.number == at + 1 and card.kept is none }
+}
+
 pub spec fn has_true_entries(depot: Depot, report: Report) -> Bool {
-  (every at, card in report.cards { card.number == at + 1 and is_true_card(depot, card) })
-    and every work in report.uncovered {
-      is_one_leg(depot, work) and is_beyond_one_driver(depot, work)
-    }
+  (every card in report.cards { is_true_card(depot, card) }) and every work in report.uncovered {
+    is_one_leg(depot, work) and is_beyond_one_driver(depot, work)
+  }
 }
 
 // The work runs from one of its tram's calls to another, and passes no relief stop. An end that

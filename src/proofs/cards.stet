@@ -45,7 +45,7 @@ spec fn show_whole_duty(network: Network, steps: [Step], pieces: [Piece]) -> Boo
 }
 
 // Says whether the steps have a drive for each piece, and so the same minutes of the same trams.
-spec fn show_driving_of(network: Network, steps: [Step], pieces: [Piece]) -> Bool {
+pub spec fn show_driving_of(network: Network, steps: [Step], pieces: [Piece]) -> Bool {
   opaque
 
   drives_on(steps) == drives_of(network, pieces) and every minute: TramMinute {
