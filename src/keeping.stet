@@ -1,16 +1,15 @@
 // Keeping the duties that drivers already have, and planning the rest of the day around them.
 import ./cards { Card, DroppedDuty, Report, UncoveredWork, card_of, report_of, show_driving_of }
-import ./given { Drive, GivenCard, GivenProblem, are_sound, checked_in_order }
-import ./judging { as_drive, broken_rule, drives_of, piece_of }
+import ./given { GivenCard, GivenProblem, are_sound, checked_in_order }
+import ./judging { broken_rule, drives_of, piece_of }
 import ./keep_promises {
-  accounts_for_each_card, are_all_given, are_numbered_on, are_true_drops, comes_back_as,
-  fits_timetable, highest_number, is_first_misfit, is_first_to_share, is_kept_or_dropped,
-  is_true_drop, shares_a_minute,
+  accounts_for_each_card, are_true_drops, comes_back_as, fits_timetable, highest_number,
+  is_first_to_share, is_kept_or_dropped, is_true_drop, shares_a_minute,
 }
-import ./legal { changes_at_relief_stops, has_time_to_walk, keeps_rules }
+import ./legal { has_time_to_walk, keeps_rules }
 import ./network { Network }
 import ./pay { paid_minutes }
-import ./pieces { Piece, TramMinute, all_follow, in_order, legs_of, times_covered }
+import ./pieces { Piece, TramMinute, all_follow, legs_of, times_covered }
 import ./promises {
   drives_on, has_true_entries, is_true_card, lists_each_minute_once, times_driven, times_shown,
 }
@@ -36,7 +35,6 @@ pub fn plan_around(network: Network, given: [GivenCard], effort: Effort) -> Repo
   planned = report_of(rest, plan(rest, effort))
   new_cards = numbered_after(cards.last()?.number else 0, planned.cards)
   report = judged.report_with(new_cards, planned.uncovered)
-  proof last_is_highest(given, cards)
   proof new_cards_change_no_verdict(network, given, cards, judged, new_cards, report)
   proof each_minute_is_kept_or_planned(network, rest, judged, planned, new_cards, report)
   report
@@ -78,7 +76,6 @@ fn judge(network: Network, cards: [GivenCard]) -> Judged {
     spec before = judged
     judged.add(network, card)
     proof one_more_verdict(network, cards[..at], card, before, judged)
-    prove cards[..at] + [card] == cards[..at + 1]
   }
 
   judged
@@ -95,7 +92,6 @@ fn Judged.add(edit self, network: Network, card: GivenCard) {
   var pieces = List<Piece>()
   for at, drive in drives {
     invariant drives_of(network, pieces) == drives[..at]
-    invariant all_follow(pieces, network.legs) and changes_at_relief_stops(network, pieces)
     invariant every earlier in 0..at { fits_timetable(network.depot, drives[earlier]) }
 
     piece = piece_of(network, drive)
@@ -104,7 +100,6 @@ fn Judged.add(edit self, network: Network, card: GivenCard) {
     pieces.push(piece)
   }
 
-  prove drives_of(network, pieces) == card.drives_in_order()
   if broken_rule(network, pieces) is some(reason) {
     @dropped.push(DroppedDuty { number, reason })
   } else if @first_driver(network, pieces) is some(other_duty) {
@@ -160,11 +155,7 @@ fn legs_in(network: Network, pieces: [Piece]) -> List<Piece> {
   claim are_legs_of(network, result, pieces)
 
   var legs = List<Piece>()
-  for at, piece in pieces {
-    invariant are_legs_of(network, legs, pieces[..at])
-
-    legs.append(legs_of(network.legs, piece))
-  }
+  for piece in pieces { legs.append(legs_of(network.legs, piece)) }
 
   legs
 }

@@ -187,6 +187,7 @@ pub fn stretch_between(legs: [Piece], tram: Size, from: Int, until: Int) -> Piec
   var stretch = try legs.get(first)
   if stretch.tram != tram or stretch.start.time != from { return none }
   for at in first + 1..legs.size {
+    // The stretch is always whole legs, so it can't cross a time when the tram needs no driver.
     invariant stretch.tram == tram and stretch.start.time == from and stretch.follows(legs)
     invariant legs[at - 1].tram == tram and stretch.end == legs[at - 1].end
     invariant if in_order(legs) and are_filling(legs, tram, from, until) {

@@ -40,8 +40,6 @@ proof fn fitting_drive_is_whole_legs(network: Network, tram: Size, drive: Drive)
 
   claim are_filling(network.legs, tram, from, until)
 
-  prove network.depot.trams[tram].calls_at(from, drive.from)
-  prove network.depot.trams[tram].calls_at(until, drive.to)
   prove network.depot.has_relief_call(network.depot.trams[tram].workings, from)
   prove network.depot.has_relief_call(network.depot.trams[tram].workings, until)
   prove every time in from..until { times_covered(network.legs, TramMinute { tram, time }) > 0 }
@@ -57,7 +55,6 @@ proof fn stretch_has_its_stops(network: Network, piece: Piece, drive: Drive) {
   claim has_relief_ends(network, piece) and as_drive(network, piece) == drive
 
   spec tram = network.depot.trams[piece.tram]
-  prove tram.calls_at(piece.start.time, drive.from) and tram.calls_at(piece.end.time, drive.to)
   prove network.depot.has_relief_call(tram.workings, piece.start.time)
   prove network.depot.has_relief_call(tram.workings, piece.end.time)
   prove has_relief_ends(network, piece)
@@ -69,14 +66,7 @@ proof fn unbroken_rules_are_kept(network: Network, pieces: [Piece], drives: [Dri
   claim if first_broken_rule(network.depot, drives) is none { keeps_rules(network, pieces) }
 
   if first_broken_rule(network.depot, drives) is none {
-    prove every at in 0..pieces.size - 1 {
-      rest_after(network, pieces, at) == rest_before(network.depot, drives, at + 1)
-    }
-
-    prove has_time_to_walk(network, pieces)
     prove every last in 0..pieces.size { has_meal_in_time(network, pieces, last) } by {
-      prove not drives_too_long(network.depot, drives, last)
-        and not eats_too_late(network.depot, drives, last)
       prove every first in 0..last + 1 {
         has_meal_between(network, pieces, first, last)
           or is_within_spell(network, pieces, drives, first, last)

@@ -29,8 +29,6 @@ proof fn driver_is_that_of_leg(network: Network, judged: Judged, leg: Piece, min
   require network.legs.has(leg), leg.covers(minute)
 
   claim judged.driver_at(network, minute) == judged.drivers.get(leg)
-
-  unfold judged.driver_at(network, minute)
 }
 
 // Says whether the kept cards are true, and each drives just the minutes that `drivers` gives it.
@@ -82,7 +80,6 @@ proof fn lowest_driver_is_first_to_share(
       first is some(lowest) and lowest <= number
     }
   } by {
-    prove times_covered(legs, minute) > 0
     if legs.first_where(leg => leg.covers(minute)) is some(leg) {
       driver_is_that_of_leg(network, judged, leg, minute)
     }
@@ -101,7 +98,6 @@ proof fn lowest_driver_is_first_to_share(
     spec minute = TramMinute { tram: leg.tram, time: leg.start.time }
     driver_is_that_of_leg(network, judged, leg, minute)
     prove times_covered(legs, minute) > 0
-    prove judged.knows_driver_at(network, minute)
     if judged.kept.first_where(card => card.number == number) is some(card) {
       sharing_is_by_minute(network, judged, pieces, card)
     }
@@ -146,7 +142,6 @@ proof fn no_minute_is_driven_twice(
 
   if count > 1 {
     no_minute_is_driven_twice(network, pieces, count - 1, minute)
-    prove legal.rest_after(network, pieces, count - 2) >= 0
   }
 }
 
@@ -174,7 +169,6 @@ proof fn one_more_driver(
 
   prove every minute: TramMinute { after.knows_driver_at(network, minute) } by {
     no_minute_is_driven_twice(network, pieces, pieces.size, minute)
-    prove pieces[..pieces.size] == pieces
     prove after.driver_at(network, minute)
         == if times_covered(legs, minute) > 0 {
           card.number
@@ -182,14 +176,10 @@ proof fn one_more_driver(
           before.driver_at(network, minute)
         } by {
       unfold after.driver_at(network, minute)
-      unfold before.driver_at(network, minute)
       if legs.first_where(leg => leg.covers(minute)) is some(leg) {
         driver_is_that_of_leg(network, after, leg, minute)
       }
     }
-
-    prove before.knows_driver_at(network, minute)
-    unfold show_driving_of(network, card.steps, pieces)
   }
 }
 
@@ -245,22 +235,6 @@ proof fn one_more_verdict(
   require every earlier in done { earlier.number < card.number }
 
   claim after.accounts_for(network, done + [card])
-
-  if after.kept.size > before.kept.size {
-    later_cards_change_no_drop(
-      network,
-      done,
-      before.kept,
-      [after.kept[after.kept.size - 1]],
-      before.dropped,
-    )
-  }
-}
-
-proof fn last_is_highest(given: [GivenCard], cards: [GivenCard]) {
-  require is_permutation(cards, given), are_ready(cards)
-
-  claim highest_number(given) == (cards.last()?.number else 0)
 }
 
 proof fn new_cards_change_no_verdict(
@@ -281,7 +255,6 @@ proof fn new_cards_change_no_verdict(
   claim accounts_for_each_card(network.depot, given, report)
 
   prove every card in cards { given.has(card) and card.number <= highest_number(given) }
-  prove every card in given { cards.has(card) }
 
   later_cards_change_no_drop(network, cards, judged.kept, new_cards, judged.dropped)
 }
@@ -331,11 +304,4 @@ proof fn leg_is_kept_or_left(network: Network, judged: Judged, left: [Piece], mi
 
   claim times_covered(left, minute) + Int(judged.driver_at(network, minute) is not none)
     == times_covered(network.legs, minute)
-
-  unfold judged.driver_at(network, minute)
-  prove every leg in network.legs {
-    if leg.covers(minute) { judged.driver_at(network, minute) == judged.drivers.get(leg) }
-  } by {
-    driver_is_that_of_leg(network, judged, leg, minute)
-  }
 }
