@@ -1,7 +1,10 @@
 # Notes
 
 ## Open questions
-None.
+- Is a long wait in the street acceptable? A gap may be long enough for a meal at the stop, but not
+  once the driver has walked to the mess room and on to the next tram. For now it's a short break: a
+  paid `wait`, which may be longer than `min_meal`, and restarts neither limit. The other choice is
+  to forbid such duties, which could take more drivers.
 
 ## Rules that must always hold
 1. Every minute that a tram runs is on exactly one duty, or is listed once as uncovered.
@@ -16,13 +19,19 @@ None.
    dropped, with a true reason. Only the six reasons in README.md drop one.
 10. A kept duty obeys every rule that a new one does.
 11. A roster that's given back with its own depot is kept whole, whatever the rounds and seed.
+12. If the depot names a mess room, every meal on every card is taken there.
 
 ## Other rules
 - Only a full meal break ends a spell of continuous driving. A shorter wait or a walk isn't driving,
   but doesn't restart the count. A duty's total driving is limited only by its span.
 - The limits on meals are the shortest break that counts as one, and the longest that a driver may
   be at work without one. A short duty needs no meal, and a long one may have several.
-- A meal is taken at the relief stop where the driver takes the next tram, after walking there.
+- With no mess room, a meal is taken at the relief stop where the driver takes the next tram, after
+  walking there.
+- With a mess room, a gap has a meal exactly when `min_meal` is left after the walk there and the
+  walk on to the next tram. That holds even if a listed walk straight to that tram would be too slow.
+- Both of those walks are work. The first counts toward `max_without_meal` before the meal, and the
+  second toward it after the meal.
 - A duty is paid from signing on to signing off, less one meal of the shortest length if it has a
   meal. The depot may set a minimum for each duty.
 - A standing tram needs a driver, unless it's in the depot between two workings.
@@ -53,6 +62,8 @@ None.
   minute, or has a time outside 00:00 to 99:59.
 - Drives that start in the same minute are taken as they're listed. Two drives that run into each
   other on one tram stay two drives.
+- A card whose meal no longer fits, with the walks to and from the mess room, is kept with a wait in
+  its place if it's still within the limits. Otherwise it's dropped for the limit that it breaks.
 - Every step needs its `activity`. What's ignored may be left out or be out of date, but if it's
   there, it has to have the form that `--json` prints.
 - The file's own `dropped` list is ignored, so new duties may reuse a number that's only there.
