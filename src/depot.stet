@@ -6,6 +6,8 @@ pub data Depot {
   // The stop where drivers sign on and off, and trams are stabled. It's always a relief stop.
   name: Text,
   relief_stops: List<Text> = [],
+  // The relief stop where every meal is taken. With none, a driver eats where the next tram is.
+  mess_room: Text? = none,
   walks: List<Walk> = [],
   terms: Terms,
   trams: List<Tram>,
@@ -56,8 +58,13 @@ pub spec fn Depot.has_relief_call(self, workings: [Working], time: Int) -> Bool 
 
 // Says whether the depot has to be accepted. Any other has to be refused.
 pub spec fn Depot.is_sound(self) -> Bool {
-  @has_sound_walks() and @has_distinct_trams() and every tram in @trams { tram.is_sound() }
+  @has_sound_walks()
+    and @has_sound_mess_room()
+    and @has_distinct_trams()
+    and every tram in @trams { tram.is_sound() }
 }
+
+pub spec fn Depot.has_sound_mess_room(self) -> Bool { @is_relief(@mess_room else @name) }
 
 pub spec fn Tram.is_sound(self) -> Bool {
   every at, working in @workings {

@@ -140,7 +140,7 @@ test "a reader that goes away ends the tool with 141" with scenarios {
   })
 }
 
-// The rest of these tests are of --keep.
+// The next tests are of --keep.
 const two_trams = `
   {"depot": "D", "relief_stops": ["A"],
    "walks": [{"from": "D", "to": "A", "minutes": 10}],
@@ -372,4 +372,29 @@ test "damaged cards are refused or judged, and never panic" (position: u16, new_
   }
 
   expect report_text(report).ends_with(" new\n")
+}
+
+// The rest of these tests are of the mess room.
+const three_stops = `
+  {"depot": "D", "relief_stops": ["A", "B"],
+   "walks": [{"from": "D", "to": "A", "minutes": 10}, {"from": "D", "to": "B", "minutes": 15},
+     {"from": "A", "to": "B", "minutes": 6}],
+   "terms": {"max_continuous_driving": 240, "min_meal": 40, "max_without_meal": 300,
+     "max_span": 720, "sign_on": 10, "sign_off": 5},
+   "trams": [
+     {"name": "T1", "workings": [[{"time": "06:00", "stop": "D"}, {"time": "09:00", "stop": "A"}]]},
+     {"name": "T2", "workings": [[{"time": "10:30", "stop": "A"}, {"time": "13:00", "stop": "D"}]]}
+   ]}
+  `
+
+fn with_mess_room(stop: Str, depot: Str = three_stops) -> Text {
+  depot.replace(`"walks"`, "\"mess_room\": \"{stop}\", \"walks\"")
+}
+
+test "a mess room that isn't at a relief stop is refused" with scenarios {
+  refused = refusal("the mess room is at Canteen, which isn't a relief stop")
+  with_tool(() => {
+    expect run_command("-", input: with_mess_room("Canteen")) == refused
+    expect run_keeping(with_mess_room("Canteen"), duty_seven) == refused
+  })
 }

@@ -12,6 +12,7 @@ pub type WalkMinutes = Int where 0 <= it <= 2 * last_minute
 
 pub type Stops {
   pub readonly names: List<Text> = [],
+  pub readonly mess_room: Stop? = none,
   numbers: Map<Text, Stop> = Map(),
   // This has a row and a column for each relief stop.
   walks: List<List<WalkMinutes>> = [],
@@ -24,6 +25,7 @@ pub type WalkProblem =
   | to_itself(stop: Text)
   | two_times(from: Text, to: Text)
   | none_to_depot(stop: Text)
+  | unknown_mess_room(stop: Text)
 
 pub WalkProblem is Shown {
   fn text(self) -> Text {
@@ -32,15 +34,21 @@ pub WalkProblem is Shown {
       :to_itself(stop) => "the walk from {stop} to itself can't take any time"
       :two_times(from, to) => "the walk from {from} to {to} has two different times"
       :none_to_depot(stop) => "no walk is listed between {stop} and the depot"
+      :unknown_mess_room(stop) => "the mess room is at {stop}, which isn't a relief stop"
     }
   }
 }
 
-// Says whether these are the depot's own relief stops, with the walking times that it listed.
+// Says whether these are the depot's own relief stops and mess room, with its walking times.
 pub spec fn Stops.are_those_of(self, depot: Depot) -> Bool {
   0 < @walks.size <= @names.size
     and @names[depot_stop] == depot.name
     and (every stop, name in @names { @is_relief(stop) == depot.is_relief(name) })
+    and if @mess_room is some(room) {
+      @is_relief(room) and depot.mess_room == @names[room]
+    } else {
+      depot.mess_room is none
+    }
     and every from in 0..@walks.size {
       every to in 0..@walks.size {
         @walking_time(from, to) == depot.walking_time(@names[from], @names[to])
@@ -49,11 +57,17 @@ pub spec fn Stops.are_those_of(self, depot: Depot) -> Bool {
 }
 
 pub fn Stops.new(depot: Depot) -> Stops {
-  claim succeeds == depot.has_sound_walks()
+  claim succeeds == (depot.has_sound_walks() and depot.has_sound_mess_room())
   claim if succeeds { result.are_those_of(depot) }
 
   var stops = relief_stops_of(depot)
   stops.walks = stops.walk_table(depot)
+
+  // So far only the relief stops have numbers, so no other can be found.
+  if depot.mess_room is some(name) {
+    stops.mess_room = stops.find(name) else fail WalkProblem.unknown_mess_room(name)
+  }
+
   for tram in depot.trams {
     for working in tram.workings {
       for call in working { stops.add(call.stop) }

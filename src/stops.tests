@@ -1,4 +1,5 @@
 import ./depot { Terms }
+import ./samples { depot_of }
 
 // The relief stops are Depot, North and South, which get the numbers 0, 1 and 2.
 fn stops_with(walks: [(Str, Str, Minutes)]) -> Stops {
@@ -44,4 +45,18 @@ test "walks that are missing or unclear are refused" {
     "Depot",
     "North",
   )
+}
+
+fn mess_room_at(name: Text?) -> Stop? {
+  Stops(Depot { ..depot_of(["05:00 Depot, 06:00 Beach"]), mess_room: name }).mess_room
+}
+
+test "the mess room may be at the depot or at any relief stop" {
+  expect mess_room_at("Depot") == depot_stop and mess_room_at("South") == 2
+  expect mess_room_at(none) is none
+}
+
+test "a mess room anywhere else is refused, even if a tram calls there" {
+  name: Text = each("Beach", "Canteen", "north", "")
+  expect mess_room_at(name) fails WalkProblem.unknown_mess_room(_)
 }
