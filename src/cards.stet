@@ -5,7 +5,8 @@ import ./depot { Terms }
 import ./given { Drive, DropReason, GivenCard }
 import ./judging { as_drive, drives_of }
 import ./legal {
-  has_meal_after, has_meal_between, is_meal, keeps_rules, sign_on_time, spell_end, spell_start,
+  break_between, has_meal_after, has_meal_between, keeps_rules, sign_on_time, spell_end,
+  spell_start,
 }
 import ./network { Network, is_call_of }
 import ./pay { minutes_worked }
@@ -151,7 +152,7 @@ fn Driver.sign_off(edit self, network: Network, pieces: ProofOnly<[Piece]>) {
   @stay(network, :sign_off, network.terms.sign_off)
 }
 
-// A driver walks to the next tram first, and spends what's left of the gap there.
+// A driver takes any break, walks on to the piece's tram if that's elsewhere, and drives it.
 fn Driver.work(edit self, network: Network, pieces: [Piece], at: Size) {
   require at < pieces.size
 
@@ -167,11 +168,15 @@ fn Driver.work(edit self, network: Network, pieces: [Piece], at: Size) {
   }
 
   piece = pieces[at]
-  @walk_to(network, piece.start.stop)
-  if @time < piece.start.time {
-    activity: Activity = if is_meal(network, pieces[at - 1], piece) { :meal } else { :wait }
-    @stay(network, activity, piece.start.time - @time)
+  if at > 0 {
+    rest = break_between(network, pieces[at - 1], piece)
+    @walk_to(network, rest.stop)
+    if @time < rest.end {
+      @stay(network, if rest.is_meal { :meal } else { :wait }, rest.end - @time)
+    }
   }
+
+  @walk_to(network, piece.start.stop)
 
   spec before = @steps
   proof runs_between_calls(network, piece)

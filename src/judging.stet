@@ -6,9 +6,8 @@ import ./keep_promises {
   fits_timetable, free_after, has_rival_stop, rest_before,
 }
 import ./legal {
-  arrival_time, changes_at_relief_stops, has_meal_between, has_time_to_walk, has_meal_in_time,
-  has_relief_ends, is_meal, keeps_rules, rest_after, sign_off_time, sign_on_time, spell_end,
-  spell_start,
+  break_between, changes_at_relief_stops, has_meal_between, has_time_to_walk, has_meal_in_time,
+  has_relief_ends, keeps_rules, rest_after, sign_off_time, sign_on_time, spell_end, spell_start,
 }
 import ./network { Network }
 import ./pieces { Piece, TramMinute, are_filling, driving_minutes, stretch_between, times_covered }
@@ -88,13 +87,14 @@ pub fn broken_rule(network: Network, pieces: [Piece]) -> DropReason? {
     invariant is_overworked == any done in 0..at { drives_too_long(depot, drives, done) }
     invariant is_hungry == any done in 0..at { eats_too_late(depot, drives, done) }
 
-    if at > 0 and is_meal(network, pieces[at - 1], piece) {
-      (working_since, driving) = (piece.start.time, 0)
+    if at > 0 {
+      before = break_between(network, pieces[at - 1], piece)
+      if before.is_meal { (working_since, driving) = (before.end, 0) }
     }
 
     var free_at = signs_off
     if pieces.get(at + 1) is some(next) {
-      free_at = arrival_time(network, piece, next)
+      free_at = break_between(network, piece, next).start
       if free_at > next.start.time { return :no_time_to_walk }
     }
 

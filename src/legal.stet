@@ -1,7 +1,7 @@
 // The rules that a duty has to keep. The spec functions state them, and `is_legal` tests them.
 import ./network { Network }
 import ./pieces { Piece, driving_minutes }
-import ./stops { depot_stop }
+import ./stops { Stop, depot_stop }
 
 pub spec fn keeps_rules(network: Network, pieces: [Piece]) -> Bool {
   pieces.size > 0
@@ -38,17 +38,29 @@ pub spec fn has_meal_between(network: Network, pieces: [Piece], first: Int, last
   any at in first..last { has_meal_after(network, pieces, at) }
 }
 
+// Says whether a full meal is left of a gap, after the walks to where it's taken and on from there.
 pub spec fn has_meal_after(network: Network, pieces: [Piece], at: Int) -> Bool {
   require 0 <= at < pieces.size - 1
 
-  rest_after(network, pieces, at) >= network.terms.min_meal
+  (stops, end, start) = (network.stops, pieces[at].end, pieces[at + 1].start)
+  stop = stops.mess_room else start.stop
+  walking = stops.walking_time(end.stop, stop) + stops.walking_time(stop, start.stop)
+  start.time - end.time - walking >= network.terms.min_meal
 }
 
-// What's left of the gap after a piece, once the driver has walked to the next.
+// Where the driver spends the break after a piece.
+pub spec fn break_stop(network: Network, pieces: [Piece], at: Int) -> Stop {
+  require 0 <= at < pieces.size - 1
+
+  next = pieces[at + 1].start.stop
+  if has_meal_after(network, pieces, at) { network.stops.mess_room else next } else { next }
+}
+
+// What's left of the gap after a piece, without the walking.
 pub spec fn rest_after(network: Network, pieces: [Piece], at: Int) -> Int {
   require 0 <= at < pieces.size - 1
 
-  pieces[at + 1].start.time - spell_end(network, pieces, at)
+  spell_start(network, pieces, at + 1) - spell_end(network, pieces, at)
 }
 
 // Says whether the pieces from `first` to `last` may be worked with no meal.
@@ -60,22 +72,25 @@ spec fn is_short_spell(network: Network, pieces: [Piece], first: Int, last: Int)
   driving <= network.terms.max_continuous_driving and working <= network.terms.max_without_meal
 }
 
-// When work on a piece begins. The first is preceded by signing on and a walk from the depot.
+// When work on a piece begins: with the walk from the break, or with signing on and walking out.
 pub spec fn spell_start(network: Network, pieces: [Piece], at: Int) -> Int {
   require 0 <= at < pieces.size
 
   start = pieces[at].start
-  if at > 0 { return start.time }
+  if at > 0 {
+    return start.time - network.stops.walking_time(break_stop(network, pieces, at - 1), start.stop)
+  }
+
   start.time - network.stops.walking_time(depot_stop, start.stop) - network.terms.sign_on
 }
 
-// When work on a piece ends: after the walk to the next, or after walking back and signing off.
+// When work on a piece ends: after the walk to the break, or after walking back and signing off.
 pub spec fn spell_end(network: Network, pieces: [Piece], at: Int) -> Int {
   require 0 <= at < pieces.size
 
   end = pieces[at].end
   if at + 1 < pieces.size {
-    return end.time + network.stops.walking_time(end.stop, pieces[at + 1].start.stop)
+    return end.time + network.stops.walking_time(end.stop, break_stop(network, pieces, at))
   }
 
   end.time + network.stops.walking_time(end.stop, depot_stop) + network.terms.sign_off
@@ -110,19 +125,19 @@ pub fn is_legal(network: Network, pieces: [Piece]) -> Bool {
 
     invariant every last in 0..at { has_meal_in_time(network, pieces, last) }
 
-    next = pieces.get(at + 1)
-    free_at = if next is some(onward) { arrival_time(network, piece, onward) } else { signs_off }
     driving += piece.minutes()
-    prove free_at == spell_end(network, pieces, at)
     prove driving == driving_minutes(pieces[spell..at + 1])
     if driving > terms.max_continuous_driving { return false }
-    if free_at - working_since > terms.max_without_meal { return false }
-    if next is some(onward) {
-      if free_at > onward.start.time { return false }
-      if is_meal(network, piece, onward) {
-        (working_since, driving) = (onward.start.time, 0)
+    if pieces.get(at + 1) is some(next) {
+      rest = break_between(network, piece, next)
+      if rest.start - working_since > terms.max_without_meal { return false }
+      if rest.start > rest.end { return false }
+      if rest.is_meal {
+        (working_since, driving) = (rest.end, 0)
         spec spell = at + 1
       }
+    } else if signs_off - working_since > terms.max_without_meal {
+      return false
     }
   }
 
@@ -141,12 +156,21 @@ pub fn sign_off_time(network: Network, last: Piece) -> Int {
   last.end.time + network.stops.walk(last.end.stop, depot_stop) + network.terms.sign_off
 }
 
-// When a driver who leaves one piece reaches the stop where the next begins.
-pub fn arrival_time(network: Network, piece: Piece, next: Piece) -> Int {
-  piece.end.time + network.stops.walk(piece.end.stop, next.start.stop)
-}
+// Where and when a driver is at rest between two pieces. With no time for the walk, it ends before
+// it starts.
+pub data Break { stop: Stop, start: Int, end: Int, is_meal: Bool }
 
-// Says whether the gap between two pieces leaves time for a meal, after the walk.
-pub fn is_meal(network: Network, piece: Piece, next: Piece) -> Bool {
-  next.start.time - arrival_time(network, piece, next) >= network.terms.min_meal
+// A driver goes to the mess room if that leaves time for a meal, and otherwise straight to the next
+// tram. A break there is only a meal if the depot has no mess room.
+pub fn break_between(network: Network, piece: Piece, next: Piece) -> Break {
+  (stops, min_meal) = (network.stops, network.terms.min_meal)
+  if stops.mess_room is some(room) {
+    start = piece.end.time + stops.walk(piece.end.stop, room)
+    end = next.start.time - stops.walk(room, next.start.stop)
+    if end - start >= min_meal { return Break { stop: room, start, end, is_meal: true } }
+  }
+
+  start = piece.end.time + stops.walk(piece.end.stop, next.start.stop)
+  is_meal = stops.mess_room is none and next.start.time - start >= min_meal
+  Break { stop: next.start.stop, start, end: next.start.time, is_meal }
 }

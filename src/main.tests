@@ -398,3 +398,81 @@ test "a mess room that isn't at a relief stop is refused" with scenarios {
     expect run_keeping(with_mess_room("Canteen"), duty_seven) == refused
   })
 }
+
+// The heading of the day's one duty, and its steps from the first drive's end to the last's start.
+fn only_duty(output: CommandResult) -> List<Text> {
+  lines = output.stdout.lines().map(line => line.words().list().join(" "))
+  expect output.exit_code == 0 and lines.count(line => line.starts_with("Duty")) == 1
+  first = lines.find_where(line => line.contains(" drive ")) else panic("a duty has a drive")
+  last = lines.find_last_where(line => line.contains(" drive ")) else panic("a duty has a drive")
+  lines[..1] + lines[first + 1..last]
+}
+
+fn duty_for(depot: Str) -> List<Text> { only_duty(run_command("-", input: depot)) }
+
+const meal_at_depot: List<Text> = [
+  "09:00-09:10 walk A to D",
+  "09:10-10:20 meal D",
+  "10:20-10:30 walk D to A",
+]
+
+test "a driver walks to the mess room for a meal, and back just in time" with scenarios {
+  with_tool(() => {
+    expect duty_for(with_mess_room("D")) == ["Duty 1: 6h35 paid, 5h30 driving"] + meal_at_depot
+    expect duty_for(with_mess_room("B")) == [
+      "Duty 1: 6h35 paid, 5h30 driving",
+      "09:00-09:06 walk A to B",
+      "09:06-10:24 meal B",
+      "10:24-10:30 walk B to A",
+    ]
+
+    printed = run_command("- --json", input: with_mess_room("D")).stdout.words().list().join("")
+    expect printed.contains(
+      [
+        `{"activity":"walk","start":"09:00","from":"A","end":"09:10","to":"D"}`,
+        `{"activity":"meal","start":"09:10","from":"D","end":"10:20","to":"D"}`,
+        `{"activity":"walk","start":"10:20","from":"D","end":"10:30","to":"A"}`,
+      ].join(",")
+    )
+  })
+}
+
+test "a driver who leaves a tram at the mess room eats before walking" with scenarios {
+  depot = three_stops.replace(`"10:30", "stop": "A"`, `"10:30", "stop": "D"`)
+  with_tool(() => {
+    expect duty_for(with_mess_room("A", depot))[1..]
+      == ["09:00-10:20 meal A", "10:20-10:30 walk A to D"]
+    expect duty_for(depot)[1..] == ["09:00-09:10 walk A to D", "09:10-10:30 meal D"]
+  })
+}
+
+test "each of a duty's meals is at the mess room" with scenarios {
+  third = `[[{"time": "14:00", "stop": "D"}, {"time": "16:00", "stop": "D"}]]`
+  depot = three_stops.replace(`"trams": [`, `"trams": [{"name": "T3", "workings": ` + third + "},")
+  with_tool(() => {
+    expect duty_for(with_mess_room("D", depot))
+      == ["Duty 1: 9h35 paid, 7h30 driving"]
+        + meal_at_depot
+        + ["10:30-13:00 drive T2 A to D", "13:00-14:00 meal D"]
+  })
+}
+
+test "a short break is spent where the next tram is" with scenarios {
+  depot =
+    three_stops.replace(`"10:30", "stop": "A"`, `"09:20", "stop": "B"`).replace("13:00", "10:00")
+  with_tool(() => {
+    expect duty_for(with_mess_room("D", depot))
+      == ["Duty 1: 4h15 paid, 3h40 driving", "09:00-09:06 walk A to B", "09:06-09:20 wait B"]
+  })
+}
+
+test "a kept duty's meal moves to the mess room" with scenarios {
+  with_tool(() => {
+    expect duty_for(three_stops)[1..] == ["09:00-10:30 meal A"]
+
+    roster = run_command("- --json", input: three_stops).stdout
+    output = run_keeping(with_mess_room("D"), roster)
+    expect only_duty(output) == ["Duty 1: 6h35 paid, 5h30 driving (kept)"] + meal_at_depot
+    expect output.stdout.ends_with("\n1 kept, 0 dropped, 0 new\n")
+  })
+}

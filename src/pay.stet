@@ -1,5 +1,5 @@
 // How much of a duty is paid.
-import ./legal { has_meal_between, is_meal, keeps_rules, spell_end, spell_start }
+import ./legal { break_between, has_meal_between, keeps_rules, spell_end, spell_start }
 import ./network { Network }
 import ./pieces { Piece }
 
@@ -30,7 +30,9 @@ pub fn paid_minutes(network: Network, pieces: [Piece]) -> Int {
         <= spell_end(network, pieces, at) - spell_start(network, pieces, 0)
     }
 
-    if is_meal(network, pieces[at], pieces[at + 1]) { unpaid = network.terms.min_meal }
+    if break_between(network, pieces[at], pieces[at + 1]).is_meal {
+      unpaid = network.terms.min_meal
+    }
   }
 
   signs_on = legal.sign_on_time(network, pieces[0])
