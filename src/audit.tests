@@ -1,7 +1,7 @@
 // Plans generated depots, and audits the cards against what the depot supplied. The audit goes
 // minute by minute and step by step, and calls none of the planner's rules.
 import random
-import ./cards { Card, Report, Step, UncoveredWork, report_of }
+import ./cards { Activity, Card, Report, Step, UncoveredWork, report_of }
 import ./clock { Time }
 import ./depot { Call, Depot, Terms, Tram, Walk, Working }
 import ./network { Network }
@@ -35,6 +35,10 @@ pub fn some_depot(seed: Int, max_trams: Int, max_calls: Int) -> Depot {
 
   trams = List.filled_by(rng.between(1, max_trams), at => some_tram(edit rng, "T{at}", max_calls))
   Depot { name: "Depot", relief_stops: ["North", "South"], walks, terms, trams }
+}
+
+pub fn with_some_mess_room(depot: Depot, seed: Int) -> Depot {
+  Depot { ..depot, mess_room: (depot.relief_stops + [depot.name])[seed.floor_mod(3)] }
 }
 
 fn some_tram(edit rng: random.Rng, name: Str, max_calls: Int) -> Tram {
@@ -110,11 +114,35 @@ fn audit_changes(depot: Depot, step: Step) {
   }
 }
 
+// Lists what a driver should do between two drives. The steps' places and times are audited apart.
+fn activities_between(depot: Depot, drive: Step, next: Step) -> List<Activity> {
+  gap = next.start.minutes - drive.end.minutes
+  room = depot.mess_room else next.from
+  detour = walking_minutes(depot, drive.to, room) + walking_minutes(depot, room, next.from)
+  steps: List<(Activity, Bool)> = if gap >= detour + depot.terms.min_meal {
+    [(:walk, drive.to != room), (:meal, true), (:walk, room != next.from)]
+  } else {
+    [(:walk, drive.to != next.from), (:wait, gap > walking_minutes(depot, drive.to, next.from))]
+  }
+
+  steps.filter(((_, is_needed)) => is_needed).map(((activity, _)) => activity)
+}
+
+fn audit_breaks(depot: Depot, steps: [Step]) {
+  for at, next in steps {
+    if next.activity is not :drive { continue }
+    last = steps[..at].find_last_where(step => step.activity is :drive) else continue
+    expect steps[last + 1..at].map(step => step.activity)
+      == activities_between(depot, steps[last], next)
+  }
+}
+
 fn audit_card(depot: Depot, card: Card) {
   terms = depot.terms
   (first, last) = (card.steps[0], card.steps[card.steps.size - 1])
   expect first.activity is :sign_on and first.from == depot.name
   expect last.activity is :sign_off and last.to == depot.name
+  audit_breaks(depot, card.steps)
 
   var driving = 0, working = 0, all_driving = 0, unpaid = 0
   for at, step in card.steps {
@@ -124,19 +152,20 @@ fn audit_card(depot: Depot, card: Card) {
 
     if step.activity is not :walk | :drive { expect step.from == step.to }
     minutes = step.end.minutes - step.start.minutes
+    may_eat_here = depot.mess_room is none or depot.mess_room == step.from
     working += minutes
     match step.activity {
       :sign_on => expect minutes == terms.sign_on
       :sign_off => expect minutes == terms.sign_off
       :walk => expect minutes == walking_minutes(depot, step.from, step.to)
-      :wait => expect 0 < minutes < terms.min_meal
+      :wait => expect 0 < minutes and (minutes < terms.min_meal or not may_eat_here)
       :drive => {
         audit_changes(depot, step)
         driving += minutes
         all_driving += minutes
       }
       :meal => {
-        expect minutes >= terms.min_meal
+        expect minutes >= terms.min_meal and may_eat_here
         (driving, working, unpaid) = (0, 0, terms.min_meal)
       }
     }
@@ -196,6 +225,11 @@ test "every report passes the audit" (seed: Int, rounds: u8) {
   audit(some_depot(seed, max_trams: 4, max_calls: 7), Effort { rounds: rounds % 3, seed })
 }
 
+test "every report with a mess room passes the audit" (seed: Int, rounds: u8) {
+  depot = with_some_mess_room(some_depot(seed, max_trams: 4, max_calls: 7), seed)
+  audit(depot, Effort { rounds: rounds % 3, seed })
+}
+
 // Long walks make legs that can only be worked together, which the usual terms seldom do.
 test "the audit is passed when relief stops are far from the depot" {
   for seed in 0..300 {
@@ -228,4 +262,5 @@ test "the audit is passed with the least and the greatest times that are allowed
   minutes = each(0, 5999)
   for edit walk in depot.walks { walk.minutes = minutes }
   audit(depot, Effort { rounds: 1, seed: Int.min_value() })
+  audit(Depot { ..depot, mess_room: "South" }, Effort { rounds: 1 })
 }

@@ -1,4 +1,5 @@
-import ./samples { network_of, piece_text, written_drive }
+import ./legal { is_legal }
+import ./samples { network_eating_at, network_of, piece_text, written_drive }
 
 const trams: List<Text> = [
   "05:00 Depot, 06:00 North, 06:30 Beach, 07:00 North, 08:00 Depot; 09:00 Depot, 10:00 Beach",
@@ -80,4 +81,30 @@ test "the first reason is given, even if it comes last in the day" {
   expect fault(day[..2]) == :late_meal
   expect fault(day[..3]) == :too_much_driving
   expect fault(day) == :no_time_to_walk
+}
+
+// The mess room is at South, which is 20 minutes' walk from the depot and 25 from North.
+fn fault_with_mess_room(pieces: [Str]) -> DropReason? {
+  network = network_eating_at("South", pieces)
+  reason = broken_rule(network, network.legs)
+  expect is_legal(network, network.legs) == (reason is none)
+  reason
+}
+
+test "neither the walk to the mess room nor the walk back counts toward a meal" {
+  morning = "05:00 Depot, 09:00 North"
+  expect fault_with_mess_room([morning, "10:25 Depot, 11:00 Depot"]) is none
+  expect fault_with_mess_room([morning, "10:24 Depot, 11:00 Depot"]) == :too_much_driving
+}
+
+test "the walk to the mess room is work before the meal" {
+  (first, last) = ("05:00 South, 07:00 North", "11:00 North, 12:00 Depot")
+  expect fault_with_mess_room([first, "07:30 North, 09:05 North", last]) is none
+  expect fault_with_mess_room([first, "07:30 North, 09:06 North", last]) == :late_meal
+}
+
+test "the walk from the mess room is work after the meal" {
+  (first, second) = ("05:00 Depot, 06:00 North", "08:00 North, 10:00 North")
+  expect fault_with_mess_room([first, second, "10:35 North, 12:30 Depot"]) is none
+  expect fault_with_mess_room([first, second, "10:35 North, 12:31 Depot"]) == :late_meal
 }

@@ -1,5 +1,5 @@
-import ./audit { some_depot }
-import ./samples { given_card, hourly, network_of, written_drive }
+import ./audit { some_depot, with_some_mess_room }
+import ./samples { given_card, hourly, network_eating_at, network_of, written_drive }
 
 fn around(trams: [Str], cards: [GivenCard]) -> Report {
   plan_around(network_of(trams), cards, Effort { rounds: 20 })
@@ -52,6 +52,19 @@ test "the greatest number is only refused if a new duty would have to follow it"
   expect around([hourly(5, 7)], [given_card(last, drives)]) fails GivenProblem.no_numbers_left(_)
 }
 
+test "a card with no time to reach the mess room is only dropped if it needs the meal" {
+  trams = ["05:00 Depot, 08:00 North", "08:45 North, 09:45 Depot, 10:00 Depot"]
+  network = network_eating_at("South", trams)
+  short = given_card(1, ["0: 05:00 Depot, 08:00 North", "1: 08:45 North, 09:45 Depot"])
+  kept = plan_around(network, [short], Effort {}).cards[0]
+  expect kept.kept == true and kept.steps[2].activity is :wait and kept.paid_minutes == 300
+
+  long = given_card(1, ["0: 05:00 Depot, 08:00 North", "1: 08:45 North, 10:00 Depot"])
+  expect around(trams, [long]).dropped == []
+  expect plan_around(network, [long], Effort {}).dropped
+    == [DroppedDuty { number: 1, reason: :too_much_driving }]
+}
+
 test "with no cards, the day is planned as usual" (seed: Int) {
   network = Network(some_depot(seed, max_trams: 4, max_calls: 7))
   effort = Effort { rounds: 1, seed }
@@ -64,7 +77,8 @@ test "with no cards, the day is planned as usual" (seed: Int) {
 }
 
 test "a roster that's given back is kept whole" (seed: Int, rounds: u8, other_seed: Int) {
-  network = Network(some_depot(seed, max_trams: 4, max_calls: 7))
+  depot = some_depot(seed, max_trams: 4, max_calls: 7)
+  network = Network(if each(false, true) { with_some_mess_room(depot, seed) } else { depot })
   first = report_of(network, plan(network, Effort { rounds: seed.floor_mod(3), seed }))
   effort = Effort { rounds: rounds % 3, seed: other_seed }
   again = plan_around(network, first.cards.map(card => card.as_given()), effort)

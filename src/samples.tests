@@ -51,6 +51,10 @@ pub fn network_of(trams: [Str], terms: Terms = usual_terms) -> Network {
   Network(depot_of(trams, terms))
 }
 
+pub fn network_eating_at(mess_room: Str, trams: [Str]) -> Network {
+  Network(Depot { ..depot_of(trams), mess_room })
+}
+
 // A tram that leaves the depot at one hour, passes North on each hour, and runs in at another.
 pub fn hourly(from: Int, until: Int) -> Text {
   var calls = "{from}:00 Depot"

@@ -1,7 +1,9 @@
 // Gives generated cards back to generated depots, and compares each verdict with a slow judge's.
 // That one works from the depot's own calls, and uses none of the planner's rules.
 import random
-import ./audit { audit_report, is_relief, needs_driver, some_depot, walking_minutes }
+import ./audit {
+  audit_report, is_relief, needs_driver, some_depot, walking_minutes, with_some_mess_room,
+}
 import ./cards { DroppedDuty }
 import ./clock { Time }
 import ./depot { Depot, Tram }
@@ -38,11 +40,15 @@ fn broken_terms(depot: Depot, drives: [Drive]) -> DropReason? {
   var spells: List<(Int, Int)> = [(signs_on, signs_off)]
   for at in 1..drives.size {
     (before, next) = (drives[at - 1], drives[at])
-    arrives = before.end.minutes + walking_minutes(depot, before.to, next.from)
-    if arrives > next.start.minutes { return :no_time_to_walk }
-    if arrives + terms.min_meal <= next.start.minutes {
+    room = depot.mess_room else next.from
+    arrives = before.end.minutes + walking_minutes(depot, before.to, room)
+    leaves = next.start.minutes - walking_minutes(depot, room, next.from)
+    if arrives + terms.min_meal <= leaves {
       spells[spells.size - 1].1 = arrives
-      spells.push((next.start.minutes, signs_off))
+      spells.push((leaves, signs_off))
+    } else if before.end.minutes + walking_minutes(depot, before.to, next.from)
+        > next.start.minutes {
+      return :no_time_to_walk
     }
   }
 
@@ -109,8 +115,9 @@ fn some_cards(edit rng: random.Rng, depot: Depot) -> List<GivenCard> {
 }
 
 // Returns the verdicts' names.
-fn compare(seed: Int) -> List<Text> {
-  depot = some_depot(seed, max_trams: 4, max_calls: 7)
+fn compare(seed: Int, has_mess_room: Bool) -> List<Text> {
+  var depot = some_depot(seed, max_trams: 4, max_calls: 7)
+  if has_mess_room { depot = with_some_mess_room(depot, seed) }
   var rng = random.new(~seed)
   given = some_cards(edit rng, depot)
   report = plan_around(Network(depot), given, Effort { rounds: rng.below(3), seed })
@@ -144,14 +151,16 @@ fn compare(seed: Int) -> List<Text> {
 }
 
 test "each verdict is the slow judge's, and the report passes the audit" (seed: Int) {
-  _ = compare(seed)
+  _ = compare(seed, has_mess_room: false)
+  _ = compare(seed, has_mess_room: true)
 }
 
 test "the generated cards often get every verdict" {
   set_time_limit(120s)
+  has_mess_room = each(false, true)
   var counts = Map<Text, Int>()
   for seed in 0..1000 {
-    for verdict in compare(seed) { counts.increment(verdict) }
+    for verdict in compare(seed, has_mess_room) { counts.increment(verdict) }
   }
 
   expect counts.size == DropReason.all.size + 1 and counts.all((_, count) => count >= 20)
