@@ -10,7 +10,9 @@ import ./src/keep_promises { accounts_for_each_card }
 import ./src/keeping
 import ./src/network
 import ./src/printing
-import ./src/promises { has_true_entries, is_planned_afresh, lists_each_minute_once }
+import ./src/promises {
+  has_every_meal_in_mess_room, has_true_entries, is_planned_afresh, lists_each_minute_once,
+}
 import ./src/roster
 import ./src/stops
 import ./src/swapping
@@ -54,6 +56,7 @@ pub fn plan(depot: Depot, effort: Effort = Effort {}) -> Report fails WalkProble
   claim if succeeds {
     lists_each_minute_once(depot, result)
       and has_true_entries(depot, result)
+      and has_every_meal_in_mess_room(depot, result)
       and is_planned_afresh(result)
   }
 
@@ -73,6 +76,7 @@ pub fn plan_around(depot: Depot, keep: [GivenCard], effort: Effort = Effort {}) 
   claim if succeeds {
     lists_each_minute_once(depot, result)
       and has_true_entries(depot, result)
+      and has_every_meal_in_mess_room(depot, result)
       and accounts_for_each_card(depot, keep, result)
   }
 

@@ -5,15 +5,15 @@ import ./depot { Terms }
 import ./given { Drive, DropReason, GivenCard }
 import ./judging { as_drive, drives_of }
 import ./legal {
-  break_between, has_meal_after, has_meal_between, keeps_rules, sign_on_time, spell_end,
-  spell_start,
+  Break, break_between, break_stop, has_meal_after, has_meal_between, keeps_rules, sign_on_time,
+  spell_end, spell_start,
 }
 import ./network { Network, is_call_of }
 import ./pay { minutes_worked }
-import ./pieces { Piece, TramMinute, all_follow, driving_minutes, times_covered }
+import ./pieces { Piece, Point, TramMinute, all_follow, driving_minutes, times_covered }
 import ./promises {
   drives_on, has_true_entries, is_duty_so_far, is_planned_afresh, is_true_card, is_whole_duty,
-  times_driven, times_shown,
+  misses_no_meal, times_driven, times_shown,
 }
 import ./roster { Duty, Reason, Roster, Uncovered }
 import ./stops { Stop, depot_stop }
@@ -143,7 +143,9 @@ fn Driver.sign_off(edit self, network: Network, pieces: ProofOnly<[Piece]>) {
 
   claim if is_ready { is_whole_duty(network.depot, @steps) }
   claim if is_ready { @tally(network).is_of_duty(network, pieces) }
-  claim if is_ready { show_driving_of(network, @steps, pieces) }
+  claim if is_ready {
+    show_driving_of(network, @steps, pieces) and misses_no_meal(network.depot, @steps)
+  }
 
   @walk_to(network, depot_stop)
 
@@ -152,7 +154,6 @@ fn Driver.sign_off(edit self, network: Network, pieces: ProofOnly<[Piece]>) {
   @stay(network, :sign_off, network.terms.sign_off)
 }
 
-// A driver takes any break, walks on to the piece's tram if that's elsewhere, and drives it.
 fn Driver.work(edit self, network: Network, pieces: [Piece], at: Size) {
   require at < pieces.size
 
@@ -167,42 +168,100 @@ fn Driver.work(edit self, network: Network, pieces: [Piece], at: Size) {
     show_driving_of(network, @steps, pieces[..at + 1])
   }
 
-  piece = pieces[at]
-  if at > 0 {
-    rest = break_between(network, pieces[at - 1], piece)
-    @walk_to(network, rest.stop)
-    if @time < rest.end {
-      @stay(network, if rest.is_meal { :meal } else { :wait }, rest.end - @time)
-    }
+  claim if is_ready and misses_no_meal(network.depot, old @steps) {
+    misses_no_meal(network.depot, @steps)
   }
 
-  @walk_to(network, piece.start.stop)
+  piece = pieces[at]
+  @reach_tram(network, pieces, at)
 
-  spec before = @steps
+  spec before = self
   proof runs_between_calls(network, piece)
-  proof if is_duty(network, pieces) { spell_is_short(network, pieces, at) }
   @go(network, :drive, piece.minutes(), piece.end.stop, network.tram_names[piece.tram])
   proof if is_ready {
-    one_more_piece(network, before, @steps[before.size], pieces, at)
+    one_more_piece(network, before.steps, @steps[before.steps.size], pieces, at)
+    one_more_drive(network, before, @steps[before.steps.size])
   }
 }
 
+// A driver comes to the first tram straight from signing on, and to any other by way of a break.
+fn Driver.reach_tram(edit self, network: Network, pieces: [Piece], at: Size) {
+  require at < pieces.size
+
+  spec is_ready = is_duty(network, pieces) and (old self).has_worked(network, pieces, at)
+
+  claim if is_ready { @is_here(network) and @can(network, :drive) }
+  claim if is_ready {
+    @stop == pieces[at].start.stop and @time == pieces[at].start.time
+  }
+
+  claim if is_ready { @has_eaten_if_able(network) }
+  claim if is_ready and (old self).tally(network).is_after(network, pieces, at) {
+    @tally(network)
+      .plus(network.terms, :drive, pieces[at].minutes())
+      .is_after(network, pieces, at + 1)
+  }
+
+  claim keep_same_drives(network, old @steps, @steps)
+
+  proof if is_duty(network, pieces) { spell_is_short(network, pieces, at) }
+  if at > 0 {
+    rest = break_between(network, pieces[at - 1], pieces[at])
+    proof if is_ready { break_keeps_rules(network, pieces, at - 1, rest) }
+    proof if is_duty(network, pieces) { spell_is_short(network, pieces, at - 1) }
+    @take_break(network, rest, pieces[at].start)
+  } else {
+    @walk_to(network, pieces[at].start.stop)
+  }
+}
+
+fn Driver.take_break(edit self, network: Network, rest: Break, takeover: Point) {
+  spec is_ready = (old self).may_take(network, rest, takeover)
+
+  claim if is_ready { @is_here(network) and @can(network, :drive) }
+  claim if is_ready { @stop == takeover.stop and @time == takeover.time }
+  claim if is_ready { @has_eaten_if_able(network) }
+  claim if is_ready {
+    @tally(network)
+      == (old self).tally(network).plus_break(network.terms, old @time, rest, takeover.time)
+  }
+
+  claim keep_same_drives(network, old @steps, @steps)
+
+  @walk_to(network, rest.stop)
+  if @time < rest.end {
+    @stay(network, if rest.is_meal { :meal } else { :wait }, rest.end - @time)
+  }
+
+  @walk_to(network, takeover.stop)
+}
+
 fn Driver.stay(edit self, network: Network, activity: Activity, minutes: Int) {
+  claim adds_step(old @steps, @steps, activity)
+    and @stop == old @stop
+    and @time == old @time + minutes
+  claim if (old self).is_here(network)
+      and (old self).can(network, activity)
+      and promises.is_true_step(network.depot, @steps[@steps.size - 1]) {
+    @is_here(network)
+  }
+
   @go(network, activity, minutes, @stop)
 }
 
 fn Driver.walk_to(edit self, network: Network, stop: Stop) {
-  claim if (old self).is_free(network) and network.stops.is_relief(stop) {
+  spec is_ready = (old self).is_here(network) and network.stops.is_relief(stop)
+
+  claim if is_ready and (stop == old @stop or (old self).can(network, :walk)) { @is_here(network) }
+  claim if stop == old @stop { @steps == old @steps } else { adds_step(old @steps, @steps, :walk) }
+  claim if is_ready {
     minutes = network.stops.walking_time(old @stop, stop)
-    @is_free(network)
-      and @stop == stop
+    @stop == stop
       and @time == old @time + minutes
       and @tally(network) == (old self).tally(network).plus(network.terms, :walk, minutes)
   }
 
-  claim every pieces: [Piece] {
-    if show_driving_of(network, old @steps, pieces) { show_driving_of(network, @steps, pieces) }
-  }
+  claim keep_same_drives(network, old @steps, @steps)
 
   if stop != @stop { @go(network, :walk, network.stops.walk(@stop, stop), stop) }
 }
@@ -216,12 +275,7 @@ fn Driver.go(
   tram: Str? = none,
 ) {
   claim @tally(network) == (old self).tally(network).plus(network.terms, activity, minutes)
-
-  claim every pieces: [Piece] {
-    if tram is none and show_driving_of(network, old @steps, pieces) {
-      show_driving_of(network, @steps, pieces)
-    }
-  }
+  claim if tram is none and activity is not :drive { keep_same_drives(network, old @steps, @steps) }
 
   step = Step {
     activity,

@@ -43,6 +43,16 @@ pub fn Depot.from_json(source: [u8]) -> Depot fails json.Error { json.decode_str
 
 pub spec fn Depot.is_relief(self, stop: Str) -> Bool { stop == @name or @relief_stops.has(stop) }
 
+pub spec fn Depot.allows_meal_at(self, stop: Str) -> Bool {
+  @mess_room is none or @mess_room == stop
+}
+
+// Says whether a driver with this long to get from one tram to the next has time for a meal.
+pub spec fn Depot.fits_meal(self, from: Str, to: Str, minutes: Int) -> Bool {
+  stop = @mess_room else to
+  @walking_time(from, stop) + @terms.min_meal + @walking_time(stop, to) <= minutes
+}
+
 pub spec fn Tram.calls_at(self, time: Int, stop: Str) -> Bool {
   any working in @workings {
     any call in working { call.time.minutes == time and call.stop == stop }

@@ -3,11 +3,12 @@ import ./clock { Time }
 import ./given { Drive, DropReason }
 import ./keep_promises {
   at_work_since, drives_too_long, driving_since_meal, eats_too_late, first_broken_rule,
-  fits_timetable, free_after, has_rival_stop, rest_before,
+  fits_timetable, free_after, free_until, has_meal_before, has_rival_stop, rest_before,
 }
 import ./legal {
-  break_between, changes_at_relief_stops, has_meal_between, has_time_to_walk, has_meal_in_time,
-  has_relief_ends, keeps_rules, rest_after, sign_off_time, sign_on_time, spell_end, spell_start,
+  break_between, changes_at_relief_stops, has_meal_after, has_meal_between, has_time_to_walk,
+  has_meal_in_time, has_relief_ends, keeps_rules, rest_after, sign_off_time, sign_on_time,
+  spell_end, spell_start,
 }
 import ./network { Network }
 import ./pieces { Piece, TramMinute, are_filling, driving_minutes, stretch_between, times_covered }

@@ -157,23 +157,45 @@ pub spec fn eats_too_late(depot: Depot, drives: [Drive], at: Int) -> Bool {
   free_after(depot, drives, at) - at_work_since(depot, drives, at) > depot.terms.max_without_meal
 }
 
-// When the driver has walked from a drive to the next, or has walked back and signed off.
+// When the driver has walked from a drive to the break after it, or has walked back and signed off.
 pub spec fn free_after(depot: Depot, drives: [Drive], at: Int) -> Int {
   require 0 <= at < drives.size
 
   drive = drives[at]
   drive.end.minutes
     + if at + 1 < drives.size {
-      depot.walking_time(drive.to, drives[at + 1].from)
+      depot.walking_time(drive.to, stop_before(depot, drives, at + 1))
     } else {
       depot.walking_time(drive.to, depot.name) + depot.terms.sign_off
     }
 }
 
+pub spec fn has_meal_before(depot: Depot, drives: [Drive], at: Int) -> Bool {
+  require 0 < at < drives.size
+
+  (drive, next) = (drives[at - 1], drives[at])
+  depot.fits_meal(drive.to, next.from, next.start.minutes - drive.end.minutes)
+}
+
+// Where the break before a drive is spent.
+pub spec fn stop_before(depot: Depot, drives: [Drive], at: Int) -> Str {
+  require 0 < at < drives.size
+
+  if depot.mess_room is some(room) and has_meal_before(depot, drives, at) { return room }
+  drives[at].from
+}
+
+// When the break before a drive ends, which leaves just enough time to walk to it.
+pub spec fn free_until(depot: Depot, drives: [Drive], at: Int) -> Int {
+  require 0 < at < drives.size
+
+  drives[at].start.minutes - depot.walking_time(stop_before(depot, drives, at), drives[at].from)
+}
+
 pub spec fn rest_before(depot: Depot, drives: [Drive], at: Int) -> Int {
   require 0 < at < drives.size
 
-  drives[at].start.minutes - free_after(depot, drives, at - 1)
+  free_until(depot, drives, at) - free_after(depot, drives, at - 1)
 }
 
 // The end of the last meal before a drive, or else the start of signing on.
@@ -185,7 +207,7 @@ pub spec fn at_work_since(depot: Depot, drives: [Drive], at: Int) -> Int {
     return start - depot.walking_time(depot.name, drives[0].from) - depot.terms.sign_on
   }
 
-  if rest_before(depot, drives, at) >= depot.terms.min_meal { return start }
+  if has_meal_before(depot, drives, at) { return free_until(depot, drives, at) }
   at_work_since(depot, drives, at - 1)
 }
 
@@ -194,6 +216,6 @@ pub spec fn driving_since_meal(depot: Depot, drives: [Drive], at: Int) -> Int {
   require 0 <= at < drives.size
 
   minutes = drives[at].end.minutes - drives[at].start.minutes
-  if at == 0 or rest_before(depot, drives, at) >= depot.terms.min_meal { return minutes }
+  if at == 0 or has_meal_before(depot, drives, at) { return minutes }
   driving_since_meal(depot, drives, at - 1) + minutes
 }

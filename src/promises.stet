@@ -1,6 +1,6 @@
 // What a report promises, for claims. It's stated of the cards and of what the depot supplied, and
 // uses none of the planner's rules or tables, so that a slip in those can't hide here too.
-import ./cards { Card, Report, Step, UncoveredWork }
+import ./cards { Activity, Card, Report, Step, UncoveredWork }
 import ./depot { Depot, Terms }
 import ./given { Drive }
 import ./network { needs_driver }
@@ -29,6 +29,16 @@ pub spec fn times_driven(steps: [Step], tram: Str, time: Int) -> Int {
 pub spec fn is_planned_afresh(report: Report) -> Bool {
   report.dropped is none
     and every at, card in report.cards { card.number == at + 1 and card.kept is none }
+}
+
+// If there's a mess room, nobody is sent to eat anywhere else.
+pub spec fn has_every_meal_in_mess_room(depot: Depot, report: Report) -> Bool {
+  room = depot.mess_room else return true
+  every card in report.cards {
+    every step in card.steps {
+      step.activity is not :meal or (step.from == room and step.to == room)
+    }
+  }
 }
 
 pub spec fn has_true_entries(depot: Depot, report: Report) -> Bool {
@@ -74,6 +84,7 @@ pub spec fn is_beyond_one_driver(depot: Depot, work: UncoveredWork) -> Bool {
 
 pub spec fn is_true_card(depot: Depot, card: Card) -> Bool {
   is_whole_duty(depot, card.steps)
+    and misses_no_meal(depot, card.steps)
     and has_meals_in_time(depot.terms, card.steps)
     and time_on_duty(card.steps) <= depot.terms.max_span
     and card.paid_minutes == pay_for(depot.terms, card.steps)
@@ -90,21 +101,52 @@ pub spec fn is_duty_so_far(depot: Depot, steps: [Step]) -> Bool {
   steps.size > 0
     and steps[0].activity is :sign_on
     and (every step in steps { is_true_step(depot, step) })
-    and every at in 1..steps.size { may_follow(steps[at - 1], steps[at]) }
+    and (every at in 1..steps.size { may_follow(depot, steps[at - 1], steps[at]) })
+    and every at in 2..steps.size {
+      // The walk from a meal ends just as the driver takes a tram.
+      steps[at - 2].activity is not :meal
+        or steps[at - 1].activity is :drive
+        or steps[at].activity is :drive
+    }
 }
 
-// A break lasts until the next tram, so a meal can't be shown as two waits.
-pub spec fn may_follow(step: Step, next: Step) -> Bool {
+pub spec fn may_follow(depot: Depot, step: Step, next: Step) -> Bool {
   step.end == next.start
     and step.to == next.from
-    and step.activity is not :sign_off
-    and next.activity is not :sign_on
-    and (step.activity is not :meal | :wait or next.activity is :drive)
+    and may_come_after(depot, step.activity, next.activity)
+}
+
+// A break lasts until the next tram, or the walk to it from the mess room, so a meal can't be shown
+// as two waits. Nobody makes a detour by two walks in a row.
+pub spec fn may_come_after(depot: Depot, activity: Activity, next: Activity) -> Bool {
+  match activity {
+    :sign_on | :drive => next is not :sign_on
+    :walk => next is not :sign_on | :walk
+    :meal => next is :drive or (next is :walk and depot.mess_room is not none)
+    :wait => next is :drive
+    :sign_off => false
+  }
+}
+
+// A driver only goes from one tram to the next without a meal if there's no time for one.
+pub spec fn misses_no_meal(depot: Depot, steps: [Step]) -> Bool {
+  opaque
+
+  every later, next in steps {
+    every earlier in 0..later {
+      drive = steps[earlier]
+      drive.activity is not :drive
+        or next.activity is not :drive
+        or (any at in earlier + 1..later { steps[at].activity is :drive | :meal })
+        or not depot.fits_meal(drive.to, next.from, next.start.minutes - drive.end.minutes)
+    }
+  }
 }
 
 pub spec fn is_true_step(depot: Depot, step: Step) -> Bool {
   terms = depot.terms
   stays = step.from == step.to
+  is_meal = minutes_of(step) >= terms.min_meal and depot.allows_meal_at(step.from)
   depot.is_relief(step.from)
     and depot.is_relief(step.to)
     and (step.tram is not none) == (step.activity is :drive)
@@ -112,8 +154,8 @@ pub spec fn is_true_step(depot: Depot, step: Step) -> Bool {
       :sign_on => stays and step.from == depot.name and minutes_of(step) == terms.sign_on
       :sign_off => stays and step.from == depot.name and minutes_of(step) == terms.sign_off
       :walk => not stays and minutes_of(step) == depot.walking_time(step.from, step.to)
-      :meal => stays and minutes_of(step) >= terms.min_meal
-      :wait => stays and 0 < minutes_of(step) < terms.min_meal
+      :meal => stays and is_meal
+      :wait => stays and minutes_of(step) > 0 and not is_meal
       :drive => minutes_of(step) > 0 and meets_its_tram(depot, step)
     }
 }

@@ -5,25 +5,60 @@ spec fn is_duty(network: Network, pieces: [Piece]) -> Bool {
   keeps_rules(network, pieces) and all_follow(pieces, network.legs)
 }
 
-// Says whether the steps are true, and leave the driver here and now, free to walk on or to rest.
-spec fn Driver.is_free(self, network: Network) -> Bool {
+// Says whether the steps are true, and leave the driver here and now.
+spec fn Driver.is_here(self, network: Network) -> Bool {
   last = @steps.last() else return false
   is_duty_so_far(network.depot, @steps)
-    and last.activity is :sign_on | :walk | :drive
     and network.stops.is_relief(@stop)
     and last.end.minutes == @time
     and last.to == network.stops.names[@stop]
+}
+
+// Says whether the last two steps let this one come next.
+spec fn Driver.can(self, network: Network, activity: Activity) -> Bool {
+  last = @steps.last() else return false
+  has_left_meal =
+    @steps.size > 1 and @steps[@steps.size - 2].activity is :meal and last.activity is not :drive
+  promises.may_come_after(network.depot, last.activity, activity)
+    and (activity is :drive or not has_left_meal)
+}
+
+spec fn adds_step(before: [Step], after: [Step], activity: Activity) -> Bool {
+  after.last() is some(step) and step.activity == activity and after == before + [step]
+}
+
+// Says whether the driver has had a meal since the last drive, or had no time for one on the way
+// here.
+spec fn Driver.has_eaten_if_able(self, network: Network) -> Bool {
+  stop = network.stops.names.get(@stop) else return false
+  every earlier, drive in @steps {
+    drive.activity is not :drive
+      or (any at in earlier + 1..@steps.size { @steps[at].activity is :drive | :meal })
+      or not network.depot.fits_meal(drive.to, stop, @time - drive.end.minutes)
+  }
+}
+
+// What stays true of a card when it only gains steps that aren't drives.
+spec fn keep_same_drives(network: Network, before: [Step], after: [Step]) -> Bool {
+  (misses_no_meal(network.depot, after) or not misses_no_meal(network.depot, before))
+    and every pieces: [Piece] {
+      if show_driving_of(network, before, pieces) { show_driving_of(network, after, pieces) }
+    }
 }
 
 // Says whether the driver has just signed on and driven a duty's first `count` pieces.
 spec fn Driver.has_worked(self, network: Network, pieces: [Piece], count: Int) -> Bool {
   require 0 <= count <= pieces.size and pieces.size > 0
 
-  @is_free(network)
+  @is_here(network)
     and if count == 0 {
-      @stop == depot_stop and @time == spell_start(network, pieces, 0) + network.terms.sign_on
+      @steps.size == 1
+        and @stop == depot_stop
+        and @time == spell_start(network, pieces, 0) + network.terms.sign_on
     } else {
-      @stop == pieces[count - 1].end.stop and @time == pieces[count - 1].end.time
+      @steps[@steps.size - 1].activity is :drive
+        and @stop == pieces[count - 1].end.stop
+        and @time == pieces[count - 1].end.time
     }
 }
 
@@ -34,6 +69,7 @@ spec fn Driver.shows(self, network: Network, pieces: [Piece], count: Int) -> Boo
   @has_worked(network, pieces, count)
     and @tally(network).is_after(network, pieces, count)
     and show_driving_of(network, @steps, pieces[..count])
+    and misses_no_meal(network.depot, @steps)
 }
 
 spec fn show_whole_duty(network: Network, steps: [Step], pieces: [Piece]) -> Bool {
@@ -42,6 +78,7 @@ spec fn show_whole_duty(network: Network, steps: [Step], pieces: [Piece]) -> Boo
   is_whole_duty(network.depot, steps)
     and tally_of(network.terms, steps).is_of_duty(network, pieces)
     and show_driving_of(network, steps, pieces)
+    and misses_no_meal(network.depot, steps)
 }
 
 // Says whether the steps have a drive for each piece, and so the same minutes of the same trams.
@@ -63,6 +100,61 @@ proof fn one_more_piece(network: Network, steps: [Step], step: Step, pieces: [Pi
   claim if show_driving_of(network, steps, pieces[..at]) {
     show_driving_of(network, steps + [step], pieces[..at + 1])
   }
+}
+
+proof fn one_more_drive(network: Network, driver: Driver, step: Step) {
+  require driver.has_eaten_if_able(network), step.start.minutes == driver.time
+  require network.stops.names.get(driver.stop) == step.from
+
+  claim if misses_no_meal(network.depot, driver.steps) {
+    misses_no_meal(network.depot, driver.steps + [step])
+  }
+}
+
+// Says whether this is the right break for a driver who has just left one tram, and is due at
+// another.
+spec fn Driver.may_take(self, network: Network, rest: Break, takeover: Point) -> Bool {
+  @is_here(network)
+    and @steps[@steps.size - 1].activity is :drive
+    and is_right_break(network, @stop, @time, rest, takeover)
+}
+
+spec fn is_right_break(
+  network: Network,
+  stop: Stop,
+  time: Int,
+  rest: Break,
+  takeover: Point,
+) -> Bool {
+  (depot, stops) = (network.depot, network.stops)
+  stops.is_relief(stop)
+    and stops.is_relief(rest.stop)
+    and stops.is_relief(takeover.stop)
+    and rest.start == time + stops.walking_time(stop, rest.stop)
+    and rest.end == takeover.time - stops.walking_time(rest.stop, takeover.stop)
+    and rest.start <= rest.end
+    and (rest.stop == takeover.stop or (rest.is_meal and depot.mess_room is not none))
+    and rest.is_meal
+      == (rest.end - rest.start >= depot.terms.min_meal
+        and depot.allows_meal_at(stops.names[rest.stop]))
+    and rest.is_meal
+      == depot.fits_meal(stops.names[stop], stops.names[takeover.stop], takeover.time - time)
+}
+
+proof fn break_keeps_rules(network: Network, pieces: [Piece], at: Int, rest: Break) {
+  require keeps_rules(network, pieces), 0 <= at < pieces.size - 1
+  require rest.stop == break_stop(network, pieces, at),
+    rest.is_meal == has_meal_after(network, pieces, at)
+  require rest.start == spell_end(network, pieces, at),
+    rest.end == spell_start(network, pieces, at + 1)
+
+  claim is_right_break(
+    network,
+    pieces[at].end.stop,
+    pieces[at].end.time,
+    rest,
+    pieces[at + 1].start,
+  )
 }
 
 proof fn shows_the_same_work(network: Network, roster: Roster, report: Report, minute: TramMinute) {
@@ -139,6 +231,12 @@ spec fn Tally.plus(self, terms: Terms, activity: Activity, minutes: Int) -> Tall
     spell,
     has_meals_in_time: @has_meals_in_time and spell.is_within(terms),
   }
+}
+
+spec fn Tally.plus_break(self, terms: Terms, from: Int, rest: Break, until: Int) -> Tally {
+  @plus(terms, :walk, rest.start - from)
+    .plus(terms, if rest.is_meal { :meal } else { :wait }, rest.end - rest.start)
+    .plus(terms, :walk, until - rest.end)
 }
 
 proof fn one_more_step(terms: Terms, steps: [Step], step: Step) {

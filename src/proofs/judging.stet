@@ -2,7 +2,7 @@
 // names.
 part of judging
 
-// Says whether the drives take as long as the pieces, with the same walks before and after.
+// Says whether the drives take as long as the pieces, with the same walks and meals.
 spec fn keep_same_times(network: Network, pieces: [Piece], drives: [Drive]) -> Bool {
   drives.size == pieces.size
     and pieces.size > 0
@@ -11,6 +11,9 @@ spec fn keep_same_times(network: Network, pieces: [Piece], drives: [Drive]) -> B
       drives[at].start.minutes == pieces[at].start.time
         and drives[at].end.minutes == pieces[at].end.time
         and free_after(network.depot, drives, at) == spell_end(network, pieces, at)
+        and (at == 0 or free_until(network.depot, drives, at) == spell_start(network, pieces, at))
+        and (at == 0
+          or has_meal_before(network.depot, drives, at) == has_meal_after(network, pieces, at - 1))
     }
 }
 
