@@ -110,6 +110,5 @@ proof fn run_is_within_spell(
 
   if last > 0 {
     run_is_within_spell(network, pieces, drives, min(first, last - 1), last - 1)
-    prove rest_after(network, pieces, last - 1) == rest_before(network.depot, drives, last)
   }
 }

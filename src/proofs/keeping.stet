@@ -79,10 +79,6 @@ proof fn lowest_driver_is_first_to_share(
     if times_covered(pieces, minute) > 0 and judged.driver_at(network, minute) is some(number) {
       first is some(lowest) and lowest <= number
     }
-  } by {
-    if legs.first_where(leg => leg.covers(minute)) is some(leg) {
-      driver_is_that_of_leg(network, judged, leg, minute)
-    }
   }
 
   prove every card in judged.kept {
@@ -175,7 +171,6 @@ proof fn one_more_driver(
         } else {
           before.driver_at(network, minute)
         } by {
-      unfold after.driver_at(network, minute)
       if legs.first_where(leg => leg.covers(minute)) is some(leg) {
         driver_is_that_of_leg(network, after, leg, minute)
       }
