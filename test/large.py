@@ -42,7 +42,7 @@ def fleet(size):
     ]
 
 
-def depot_json(trams):
+def depot_json(trams, fields):
     def call(time, stop):
         return {"time": "%02d:%02d" % divmod(time, 60), "stop": stop}
 
@@ -55,6 +55,7 @@ def depot_json(trams):
             {"name": str(number), "workings": [[call(*each) for each in calls] for calls in tram]}
             for number, tram in enumerate(trams)
         ],
+        **fields,
     })
 
 
@@ -63,7 +64,7 @@ def minutes_of(time):
     return int(hours) * 60 + int(minutes)
 
 
-def plan_cards(trams, rounds, keep=None, exit_code=0):
+def plan_cards(trams, rounds, keep=None, exit_code=0, **fields):
     """Also checks that every minute of running is driven exactly once."""
     command = [os.environ["PROGRAM"], "-", "--json", "--rounds", str(rounds)]
     if keep is not None:
@@ -71,7 +72,8 @@ def plan_cards(trams, rounds, keep=None, exit_code=0):
             json.dump({"cards": keep}, file)
         command += ["--keep", "keep.json"]
 
-    run = subprocess.run(command, input=depot_json(trams), text=True, stdout=subprocess.PIPE)
+    depot = depot_json(trams, fields)
+    run = subprocess.run(command, input=depot, text=True, stdout=subprocess.PIPE)
     assert run.returncode == exit_code
     cards = json.loads(run.stdout)["cards"]
     driven = sorted(
@@ -108,6 +110,14 @@ for size, rounds, most_duties in (60, 200, 132), (500, 50, 1125):
     joined, swapped = len(plan_cards(trams, 0)), len(cards)
     assert swapped <= most_duties < joined, f"{size} trams: {joined} duties, then {swapped}"
     check_keeping(trams, cards)
+
+# A mess room at the farthest stop costs a few more duties, but every tram is still driven.
+trams = fleet(60)
+cards = plan_cards(trams, 200, mess_room="Market")
+meals = [step for card in cards for step in card["steps"] if step["activity"] == "meal"]
+assert len(cards) <= 135, f"{len(cards)} duties with a mess room"
+assert {meal["from"] for meal in meals} == {"Market"}
+assert plan_cards(trams, 0, cards, mess_room="Market") == [{**card, "kept": True} for card in cards]
 
 
 def measures(days, relief, interval):

@@ -19,9 +19,11 @@ fn main() {
   again = duties.plan_around(depot, report.cards.map(card => card.as_given()))
   kept = again.cards.count(card => card.kept == true)
   Console.print("{report.paid_minutes()} minutes paid, {kept} kept")
+  _ = duties.plan(Depot { ..depot, mess_room: "Canteen" }) catch e { Console.print("{e}") }
 }
 END
 
 output=$(stet run)
-expected="180 minutes paid, 1 kept"
+expected="180 minutes paid, 1 kept
+the mess room is at Canteen, which isn't a relief stop"
 [ "$output" = "$expected" ] || { echo "expected $expected, but got: $output"; exit 1; }
