@@ -29,7 +29,8 @@
 - With no mess room, a meal is taken at the relief stop where the driver takes the next tram, after
   walking there.
 - With a mess room, a gap has a meal exactly when `min_meal` is left after the walk there and the
-  walk on to the next tram. That holds even if a listed walk straight to that tram would be too slow.
+  walk on to the next tram. That holds even if a listed walk straight to that tram would be too
+  slow.
 - Both of those walks are work. The first counts toward `max_without_meal` before the meal, and the
   second toward it after the meal.
 - A duty is paid from signing on to signing off, less one meal of the shortest length if it has a
