@@ -1,10 +1,7 @@
 # Notes
 
 ## Open questions
-- Is a long wait in the street acceptable? A gap may be long enough for a meal at the stop, but not
-  once the driver has walked to the mess room and on to the next tram. For now it's a short break: a
-  paid `wait`, which may be longer than `min_meal`, and restarts neither limit. The other choice is
-  to forbid such duties, which could take more drivers.
+None.
 
 ## Rules that must always hold
 1. Every minute that a tram runs is on exactly one duty, or is listed once as uncovered.
@@ -33,6 +30,8 @@
   slow.
 - Both of those walks are work. The first counts toward `max_without_meal` before the meal, and the
   second toward it after the meal.
+- A gap that's too short for those walks and a meal is a paid `wait` in the street. It may be as
+  long as a meal or longer, and restarts neither limit.
 - A duty is paid from signing on to signing off, less one meal of the shortest length if it has a
   meal. The depot may set a minimum for each duty.
 - A standing tram needs a driver, unless it's in the depot between two workings.
