@@ -53,3 +53,23 @@ near_day = route(stops=30, trips=8, walk=2)
 check_no_duty(near_day, 960, max_continuous_driving=4, max_without_meal=5, max_span=12)
 check_no_duty(near_day, 960, max_span=12)
 check_no_duty(near_day, 960, sign_on=600)
+
+# Here the shortest duty takes 19 minutes: signing on, 2 of driving, 2 of walking and signing off.
+# With a meal at S1 it takes 59, of which 12 are before the meal and 7 after. Each of these is just
+# too tight for both, in a different way.
+for terms in [
+    {"max_span": 18},
+    {"max_without_meal": 11},
+    {"max_without_meal": 18, "max_span": 58},
+    {"max_without_meal": 18, "min_meal": 702},
+    {"max_continuous_driving": 1},
+    {"sign_on": 299},
+    {"sign_off": 299},
+    {"sign_on": 290, "sign_off": 290, "max_span": 623},
+]:
+    check_no_duty(near_day, 960, **terms)
+
+# The walk to a mess room can rule out the meal, and a whole city's trams take little longer.
+check_no_duty({**near_day, "mess_room": "D"}, 960, max_without_meal=13)
+check_no_duty({**near_day, "mess_room": "S30"}, 960, max_without_meal=18)
+check_no_duty(route(stops=30, trips=4, walk=2, trams=500), 4000, max_span=12)
