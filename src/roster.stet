@@ -1,4 +1,5 @@
 // Planning a day's duties.
+import ./bounds { may_allow_a_duty }
 import ./cutting { cut }
 import ./depot { Depot, Terms }
 import ./joining { Draft, are_broken_up, break_up_illegal, drafts_follow, join, times_drafted }
@@ -96,6 +97,7 @@ fn begin_plan(network: Network) -> Start {
   claim result.roster.is_sound(network)
   claim drafts_follow(result.drafts, network.legs) and are_broken_up(network, result.drafts)
 
+  has_hope = may_allow_a_duty(network)
   var roster = Roster { duties: [], uncovered: [] }, workable = List<Piece>()
   for at, leg in network.legs {
     // Each leg so far is either uncovered or workable.
@@ -106,8 +108,10 @@ fn begin_plan(network: Network) -> Start {
 
     if why_impossible(network, leg) is some(reason) {
       roster.uncovered.push(Uncovered { piece: leg, reason })
-    } else {
+    } else if has_hope {
       workable.push(leg)
+    } else {
+      roster.uncovered.push(Uncovered { piece: leg, reason: :no_duty_found })
     }
   }
 
