@@ -1,8 +1,11 @@
 #!/usr/bin/env python3
 """Measures the built program on one long route, where drivers could change every few minutes."""
+import collections
 import json
 import os
 import subprocess
+
+Measures = collections.namedtuple("Measures", "uncovered duties paid seconds")
 
 TERMS = {
     "max_continuous_driving": 240,
@@ -73,3 +76,33 @@ for terms in [
 check_no_duty({**near_day, "mess_room": "D"}, 960, max_without_meal=13)
 check_no_duty({**near_day, "mess_room": "S30"}, 960, max_without_meal=18)
 check_no_duty(route(stops=30, trips=4, walk=2, trams=500), 4000, max_span=12)
+
+
+def measure(depot):
+    """Gives the minutes uncovered, the duties, the minutes paid, and the seconds that it took."""
+
+    def minutes(time):
+        return int(time[:-3]) * 60 + int(time[-2:])
+
+    started = os.times().children_user
+    report = json.loads(run(depot, "--json").stdout)
+    return Measures(
+        sum(minutes(work["end"]) - minutes(work["start"]) for work in report["uncovered"]),
+        len(report["cards"]),
+        sum(card["paid_minutes"] for card in report["cards"]),
+        os.times().children_user - started,
+    )
+
+
+def with_nearest(count, depot):
+    return {**depot, "relief_stops": depot["relief_stops"][:count], "walks": depot["walks"][:count]}
+
+
+# A round trip is over the driving limit, and most stops are hours away on foot.
+far_day = route(stops=65, trips=4, walk=5)
+near, found = measure(with_nearest(10, far_day)), measure(far_day)
+assert found.uncovered == 0 and found.duties <= 162 and found.paid <= 1280 * 60, found
+assert found.seconds <= 5 * near.seconds, (found, near)
+
+found = measure({**far_day, "mess_room": "D"})
+assert found.uncovered <= 238 * 60 and found.seconds <= 10 * near.seconds, (found, near)
