@@ -3,6 +3,7 @@
 import collections
 import json
 import os
+import random
 import subprocess
 
 Measures = collections.namedtuple("Measures", "uncovered duties paid seconds")
@@ -106,3 +107,19 @@ assert found.seconds <= 5 * near.seconds, (found, near)
 
 found = measure({**far_day, "mess_room": "D"})
 assert found.uncovered <= 238 * 60 and found.seconds <= 10 * near.seconds, (found, near)
+
+# A roster for the nearer stops can still be worked when the rest are listed too. So listing them
+# mustn't cost more than the search's luck, on any route: a twentieth of the work, or else a fifth
+# more duties for no more work.
+for seed in range(12):
+    rng = random.Random(seed)
+    ride, trams = rng.randint(2, 5), rng.randint(8, 20)
+    stops, walk = rng.randint(122, 140) // ride, rng.randint(2 * ride, 3 * ride)
+    day = route(stops, 3, walk, trams, headway=rng.randint(3, 20), ride=ride)
+    day["mess_room"] = "D" if seed % 3 == 0 else None
+    found = measure(day)
+    for count in stops // 6, stops // 3:
+        near = measure(with_nearest(count, day))
+        assert found.uncovered <= near.uncovered + trams * 6 * stops * ride / 20, (seed, found, near)
+        if found.uncovered >= near.uncovered:
+            assert found.duties <= 1.2 * near.duties, (seed, found, near)
