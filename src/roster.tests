@@ -1,4 +1,4 @@
-import ./clock { Time }
+import ./clock { Minutes, Time }
 import ./depot { Terms }
 import ./samples { depot_of, duty_text, hourly, network_of, piece_text, usual_terms }
 
@@ -78,4 +78,29 @@ test "drivers who could trade trams in any minute still get a few long pieces" {
   roster = plan(network_of(trams.map(tram => tram[..])), Effort { rounds: 30 })
   expect roster.duties.all(duty => duty.pieces.size <= 5)
   expect roster.duties.size <= 10
+}
+
+// Gives the number of duties and the minutes uncovered, with South this far from the depot.
+fn with_far_stop(walk: Minutes, trams: [Str], seed: Int) -> (Int, Int) {
+  var depot = depot_of(trams, Terms { ..usual_terms, max_span: 720 })
+  depot.walks[1].minutes = walk
+  roster = plan(Network(depot), Effort { seed })
+  (roster.duties.size, roster.uncovered.sum(work => work.piece.minutes()))
+}
+
+test "a leg is covered though its driver needs other work both before it and after" {
+  seed = each(0..10)
+  three_trams = [
+    "09:15 Depot, 09:59 South, 12:33 Depot",
+    "08:44 Depot, 10:06 South, 13:18 South, 14:14 South, 15:19 Depot",
+    "10:57 Depot, 12:07 South, 14:19 South, 15:54 Depot",
+  ]
+
+  two_trams = [
+    "06:10 Depot, 07:50 South, 09:20 South, 10:10 Depot",
+    "08:00 Depot, 10:25 South, 13:35 South, 14:25 Depot",
+  ]
+
+  expect with_far_stop(101, three_trams, seed) == (4, 0)
+  expect with_far_stop(115, two_trams, seed) == (3, 0)
 }
