@@ -1,7 +1,7 @@
 // The second stage of planning: joining pieces into duties.
 import ./legal { is_legal, keeps_rules }
 import ./network { Network }
-import ./pieces { Piece, TramMinute, all_follow, legs_of, push_joined, times_covered }
+import ./pieces { Piece, TramMinute, all_follow, joined, legs_of, push_joined, times_covered }
 
 // The pieces that are meant for one driver. A draft that's still not legal when planning ends
 // becomes uncovered work.
@@ -114,4 +114,17 @@ fn one_draft_each(pieces: [Piece]) -> List<Draft> {
   var drafts = List<Draft>()
   for piece in pieces { drafts.push([piece]) }
   drafts
+}
+
+// Makes one draft of each unbroken stretch of a tram that no legal draft has.
+pub fn gather_illegal(network: Network, drafts: [Draft]) -> List<Draft> {
+  claim is_regrouping(drafts, result, network.legs)
+
+  var legal = List<Draft>(), left = List<Piece>()
+  for draft in drafts {
+    if is_legal(network, draft) { legal.push(draft) } else { left.extend(draft) }
+  }
+
+  left.sort_by(piece => (piece.tram, piece.start.time))
+  legal + one_draft_each(joined([], left))
 }

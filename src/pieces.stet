@@ -235,7 +235,7 @@ fn exchange_from(
   (joined(one_before, other_after), joined(other_before, one_after))
 }
 
-fn joined(take pieces: List<Piece>, more: [Piece]) -> List<Piece> {
+pub fn joined(take pieces: List<Piece>, more: [Piece]) -> List<Piece> {
   claim every minute: TramMinute {
     times_covered(result, minute) == times_covered(old pieces, minute) + times_covered(more, minute)
   }

@@ -1,7 +1,9 @@
 // The last stage of planning: improving the duties by swapping pieces between them. It's simulated
 // annealing, which accepts some swaps that cost a little, and fewer of them as it goes on.
 import random
-import ./joining { Draft, are_broken_up, break_up_illegal, drafts_follow, is_regrouping }
+import ./joining {
+  Draft, are_broken_up, break_up_illegal, drafts_follow, gather_illegal, is_regrouping,
+}
 import ./legal { is_legal, keeps_rules }
 import ./network { Network }
 import ./pay { minutes_owed, paid_minutes }
@@ -89,7 +91,7 @@ pub fn improve(network: Network, take drafts: List<Draft>, effort: Effort) -> Li
     are_broken_up(network, result)
   }
 
-  var search = Search(network, drafts, effort.seed)
+  var search = Search(network, gather_illegal(network, drafts), effort.seed)
   var best = drafts, best_cost = total_cost(network, best)
   for round in 0..effort.rounds {
     invariant is_regrouping(old drafts, search.drafts, network.legs)
@@ -104,6 +106,9 @@ pub fn improve(network: Network, take drafts: List<Draft>, effort: Effort) -> Li
     candidate = break_up_illegal(network, search.drafts)
     cost = total_cost(network, candidate)
     if cost < best_cost { (best, best_cost) = (candidate, cost) }
+
+    // Every draft gets its share of a round, and there may be thousands of uncovered legs.
+    if cost.uncovered > 0 { search.restart(network, gather_illegal(network, candidate)) }
   }
 
   best
@@ -149,21 +154,29 @@ fn cut_damping(old_pieces: Int, new_pieces: Int) -> F64 {
 }
 
 type Search {
-  drafts: List<Draft>,
+  drafts: List<Draft> = [],
   // For each of the network's legs, the draft that has it. It's only used to suggest partners.
-  holders: List<Size?>,
+  holders: List<Size?> = [],
   rng: random.Rng,
 }
 
 fn Search.new(network: Network, take drafts: List<Draft>, seed: Int) -> Search {
   claim is_regrouping(old drafts, result.drafts, network.legs)
 
-  var holders = List<Size?>.filled(network.legs.size, none)
-  for at, draft in drafts { mark_holder(edit holders, network.legs, draft, at) }
+  var search = Search { rng: random.new(seed) }
+  search.restart(network, drafts)
+  search
+}
+
+fn Search.restart(edit self, network: Network, take drafts: List<Draft>) {
+  claim is_regrouping(old drafts, @drafts, network.legs)
+
+  @holders = List.filled(network.legs.size, none)
+  for at, draft in drafts { mark_holder(edit @holders, network.legs, draft, at) }
 
   // Covering more work may take more drivers, and a swap can only reach a draft that's there.
   drafts.grow_by(drafts.count(draft => not is_legal(network, draft)), [])
-  Search { drafts, holders, rng: random.new(seed) }
+  @drafts = drafts
 }
 
 fn Search.run_round(edit self, network: Network, temperature: F64) {
