@@ -1,4 +1,5 @@
 // The rules that a duty has to keep. The spec functions state them, and `is_legal` tests them.
+import ./depot { Terms }
 import ./network { Network }
 import ./pieces { Piece, driving_minutes }
 import ./stops { Stop, depot_stop }
@@ -142,6 +143,33 @@ pub fn is_legal(network: Network, pieces: [Piece]) -> Bool {
   }
 
   true
+}
+
+// Adds up the minutes by which a duty of these pieces would be late for a tram or over a limit.
+// It only steers the search, and `is_legal` has the last word.
+pub fn overrun(network: Network, pieces: [Piece]) -> Int {
+  require pieces.size > 0
+
+  terms = network.terms
+  signs_on = sign_on_time(network, pieces[0])
+  signs_off = sign_off_time(network, pieces[pieces.size - 1])
+  var minutes = max(signs_off - signs_on - terms.max_span, 0), working_since = signs_on, driving = 0
+  for at, piece in pieces {
+    driving += piece.minutes()
+    next = pieces.get(at + 1) else break
+    rest = break_between(network, piece, next)
+    minutes += max(rest.start - rest.end, 0)
+    if rest.is_meal {
+      minutes += spell_overrun(terms, driving, rest.start - working_since)
+      (working_since, driving) = (rest.end, 0)
+    }
+  }
+
+  minutes + spell_overrun(terms, driving, signs_off - working_since)
+}
+
+fn spell_overrun(terms: Terms, driving: Int, working: Int) -> Int {
+  max(driving - terms.max_continuous_driving, 0) + max(working - terms.max_without_meal, 0)
 }
 
 pub fn has_relief_ends(network: Network, piece: Piece) -> Bool {

@@ -1,3 +1,5 @@
+import random
+import ./audit { some_depot, with_some_mess_room }
 import ./samples { network_of }
 
 // The terms are 4h00 of driving and 5h00 of work without a meal of 40 minutes, in a span of 10h00.
@@ -50,4 +52,27 @@ test "signing on and off, waiting and walking all count as work without a meal" 
 test "the span runs from signing on to signing off" {
   expect allows(["05:00 North, 08:00 Depot", "12:00 Depot, 14:20 South"])
   expect not allows(["05:00 North, 08:00 Depot", "12:00 Depot, 14:21 South"])
+}
+
+fn overrun_of(pieces: [Str]) -> Int {
+  network = network_of(pieces)
+  overrun(network, network.legs)
+}
+
+test "an overrun adds up the minutes by which each rule is missed" {
+  expect overrun_of(["05:00 Depot, 06:00 North", "06:22 South, 07:00 Depot"]) == 3
+  expect overrun_of(["05:00 Depot, 09:07 Depot", "10:00 Depot, 14:02 Depot"]) == 7 + 2
+  expect overrun_of(["05:00 South, 07:00 North", "07:30 North, 09:30 Depot"]) == 5
+  expect overrun_of(["05:00 North, 09:01 Depot", "12:00 Depot, 14:30 South"]) == 1 + 10
+}
+
+test "pieces between relief stops have no overrun exactly when they're legal" (seed: Int) {
+  depot = some_depot(seed, max_trams: 4, max_calls: 7)
+  network = Network(if each(false, true) { with_some_mess_room(depot, seed) } else { depot })
+  legs = network.legs.filter(leg => has_relief_ends(network, leg))
+  var rng = random.new(seed)
+  for count in 1..=min(legs.size, 5) {
+    pieces = rng.sample(legs, count).sorted_by(leg => leg.start.time)
+    expect (overrun(network, pieces) == 0) == is_legal(network, pieces)
+  }
 }

@@ -7,7 +7,7 @@ import ./legal { changes_at_relief_stops, has_relief_ends, is_legal, keeps_rules
 import ./network { Network, needs_driver }
 import ./pay { minutes_owed, minutes_worked, paid_minutes }
 import ./pieces { Piece, TramMinute, all_follow, times_covered }
-import ./swapping { Effort, Outcome, improve, outcome_of }
+import ./swapping { Effort, Outcome, improve, mend, outcome_of }
 
 // Duties are in order of signing on, and uncovered work is by tram and then by time.
 pub data Roster { duties: List<Duty>, uncovered: List<Uncovered> }
@@ -76,7 +76,7 @@ pub fn plan(network: Network, effort: Effort = Effort {}) -> Roster {
 
   first = begin_plan(network)
   var roster = first.roster
-  roster.add(network, improve(network, first.drafts, effort))
+  roster.add(network, improve(network, mend(network, first.drafts, effort), effort))
   roster.sort(network)
   roster
 }

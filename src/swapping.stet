@@ -1,10 +1,11 @@
-// The last stage of planning: improving the duties by swapping pieces between them. It's simulated
-// annealing, which accepts some swaps that cost a little, and fewer of them as it goes on.
+// The last stages of planning, which both swap pieces between drafts. `mend` makes illegal drafts
+// legal, and `improve` makes the duties cheaper. Both are simulated annealing: they accept some
+// swaps that cost a little, and more of them at a higher temperature.
 import random
 import ./joining {
   Draft, are_broken_up, break_up_illegal, drafts_follow, gather_illegal, is_regrouping,
 }
-import ./legal { is_legal, keeps_rules }
+import ./legal { is_legal, keeps_rules, overrun }
 import ./network { Network }
 import ./pay { minutes_owed, paid_minutes }
 import ./pieces { Piece, driving_minutes, exchange, first_leg_from }
@@ -82,6 +83,44 @@ const uncovered_weight = 1_000_000.0
 const usual_pieces_per_pair = 8
 const damping_per_cut = 5.0
 
+// These are in minutes of overrun, and were tuned on made-up days with far relief stops.
+const first_mending_temperature = 0.3
+const last_mending_temperature = 150.0
+const illegal_weight = 30.0
+
+// A tram usually takes two or three drivers. With tight terms there can be hundreds of drafts for
+// each, but a round of mending is only as long as if there were this many.
+const mended_drafts_per_tram = 4
+
+// Looks for duties that take several swaps to put together, which `improve` can't, since it sees no
+// gain until the last of them. It starts cold, to disturb little where a small change will do, and
+// only heats up while some work is still uncovered.
+pub fn mend(network: Network, take drafts: List<Draft>, effort: Effort) -> List<Draft> {
+  claim is_regrouping(old drafts, result, network.legs)
+  claim outcome_of(network, result).is_no_worse_than(outcome_of(network, old drafts))
+  claim if effort.rounds == 0 { result == old drafts }
+  claim if drafts_follow(old drafts, network.legs) and are_broken_up(network, old drafts) {
+    are_broken_up(network, result)
+  }
+
+  var search = Search(network, drafts, effort.seed)
+  var best = drafts, best_cost = total_cost(network, best)
+  for round in 0..effort.rounds {
+    invariant is_regrouping(old drafts, search.drafts, network.legs)
+    invariant best_cost.measures(outcome_of(network, best))
+    invariant outcome_of(network, best).is_no_worse_than(outcome_of(network, old drafts))
+
+    temperature = temperature_in(round, effort, first_mending_temperature, last_mending_temperature)
+    search.run_mending_round(network, temperature)
+    candidate = break_up_illegal(network, search.drafts)
+    cost = total_cost(network, candidate)
+    if cost < best_cost { (best, best_cost) = (candidate, cost) }
+    if cost.uncovered == 0 { break }
+  }
+
+  best
+}
+
 // Returns the cheapest drafts that any round ended with, once the illegal ones are broken up.
 pub fn improve(network: Network, take drafts: List<Draft>, effort: Effort) -> List<Draft> {
   claim is_regrouping(old drafts, result, network.legs)
@@ -100,9 +139,7 @@ pub fn improve(network: Network, take drafts: List<Draft>, effort: Effort) -> Li
     // The search may get worse, but `best` is only ever replaced by something better.
     invariant outcome_of(network, best).is_no_worse_than(outcome_of(network, old drafts))
 
-    progress = F64(round + 1) / F64(effort.rounds)
-    temperature = first_temperature * (last_temperature / first_temperature).pow(progress)
-    search.run_round(network, temperature)
+    search.run_round(network, temperature_in(round, effort, first_temperature, last_temperature))
     candidate = break_up_illegal(network, search.drafts)
     cost = total_cost(network, candidate)
     if cost < best_cost { (best, best_cost) = (candidate, cost) }
@@ -112,6 +149,10 @@ pub fn improve(network: Network, take drafts: List<Draft>, effort: Effort) -> Li
   }
 
   best
+}
+
+fn temperature_in(round: Int, effort: Effort, first: F64, last: F64) -> F64 {
+  first * (last / first).pow(F64(round + 1) / F64(effort.rounds))
 }
 
 pub fn total_cost(network: Network, drafts: [Draft]) -> Cost {
@@ -142,6 +183,13 @@ fn energy(network: Network, draft: [Piece]) -> F64 {
   if cost.duties == 0 { return uncovered_weight * F64(cost.uncovered) }
   fullness = F64(draft.sum(piece => piece.minutes())) / F64(network.terms.max_span)
   duty_weight + F64(cost.minutes) + filling_weight * fullness * (1.0 - fullness)
+}
+
+// While mending, all that counts is how far a draft is from being legal. The extra charge stops one
+// draft's overrun from being shared out among several.
+fn mending_energy(network: Network, draft: [Piece]) -> F64 {
+  minutes = if draft.is_empty() { 0 } else { overrun(network, draft) }
+  if minutes == 0 { 0.0 } else { illegal_weight + F64(minutes) }
 }
 
 // Where trams are often at a relief stop together, far more swaps cut pieces than mend them, and
@@ -183,10 +231,31 @@ fn Search.run_round(edit self, network: Network, temperature: F64) {
   claim is_regrouping(old @drafts, @drafts, network.legs)
 
   count = @drafts.size
-  for attempt in 0..tries_per_round * count { @try_swap(network, attempt % count, temperature) }
+  for attempt in 0..tries_per_round * count {
+    @try_swap(network, attempt % count, temperature, draft => energy(network, draft))
+  }
 }
 
-fn Search.try_swap(edit self, network: Network, one: Size, temperature: F64) {
+// Only an illegal draft starts a swap here, so the rest are left alone unless they can help.
+fn Search.run_mending_round(edit self, network: Network, temperature: F64) {
+  claim is_regrouping(old @drafts, @drafts, network.legs)
+
+  count = min(@drafts.size, mended_drafts_per_tram * network.tram_names.size)
+  for _ in 0..tries_per_round * count {
+    one = @rng.below(@drafts.size)
+    if not is_legal(network, @drafts[one]) {
+      @try_swap(network, one, temperature, draft => mending_energy(network, draft))
+    }
+  }
+}
+
+fn Search.try_swap(
+  edit self,
+  network: Network,
+  one: Size,
+  temperature: F64,
+  energy_of: fn([Piece]) -> F64,
+) {
   claim is_regrouping(old @drafts, @drafts, network.legs)
 
   if @drafts[one].is_empty() { return }
@@ -198,8 +267,8 @@ fn Search.try_swap(edit self, network: Network, one: Size, temperature: F64) {
 
   (from, until) = (min(time, other_time), max(time, other_time))
   (new_one, new_other) = exchange(network.legs, @drafts[one], @drafts[other], from, until)
-  before = energy(network, @drafts[one]) + energy(network, @drafts[other])
-  after = energy(network, new_one) + energy(network, new_other)
+  before = energy_of(@drafts[one]) + energy_of(@drafts[other])
+  after = energy_of(new_one) + energy_of(new_other)
   damping = cut_damping(@drafts[one].size + @drafts[other].size, new_one.size + new_other.size)
   if @rng.float() >= ((before - after) / temperature - damping).exp() { return }
 
