@@ -69,8 +69,8 @@ fn find_taker(network: Network, drafts: [Draft], piece: Piece) -> Size? {
   taker
 }
 
-// Gives each leg of a draft that isn't legal a draft of its own. Otherwise a leg that one driver
-// could work would be left uncovered along with its neighbours.
+// Breaks each draft that isn't legal into legal duties and single legs. Otherwise a leg that one
+// driver could work would be left uncovered along with its neighbours.
 pub fn break_up_illegal(network: Network, drafts: [Draft]) -> List<Draft> {
   claim is_regrouping(drafts, result, network.legs)
   claim if drafts_follow(drafts, network.legs) { are_broken_up(network, result) }
@@ -82,26 +82,41 @@ pub fn break_up_illegal(network: Network, drafts: [Draft]) -> List<Draft> {
     if is_legal(network, draft) {
       broken.push(draft)
     } else {
-      broken.append(lone_legs(network, draft))
+      broken.append(broken_up(network, draft))
     }
   }
 
   broken
 }
 
-fn lone_legs(network: Network, draft: [Piece]) -> List<Draft> {
+// A driver takes one leg after another, for as long as that's a legal duty.
+fn broken_up(network: Network, draft: [Piece]) -> List<Draft> {
   claim every minute: TramMinute {
     times_drafted(result, minute) == times_covered(draft, minute)
   }
 
   claim if all_follow(draft, network.legs) {
-    drafts_follow(result, network.legs) and every lone in result { is_one_leg(network, lone) }
+    drafts_follow(result, network.legs) and are_broken_up(network, result)
   }
 
   var drafts = List<Draft>()
-  for piece in draft { drafts.append(one_draft_each(legs_of(network.legs, piece))) }
+  for piece in draft {
+    for leg in legs_of(network.legs, piece) { push_leg(network, edit drafts, leg) }
+  }
 
   drafts
+}
+
+fn push_leg(network: Network, edit drafts: List<Draft>, leg: Piece) {
+  if drafts.last() is some(last) {
+    longer = joined(last, [leg])
+    if is_legal(network, longer) {
+      drafts[drafts.size - 1] = longer
+      return
+    }
+  }
+
+  drafts.push([leg])
 }
 
 fn one_draft_each(pieces: [Piece]) -> List<Draft> {

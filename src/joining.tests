@@ -31,6 +31,13 @@ test "only a draft that isn't legal is broken up into its legs" {
   ]
 }
 
+test "the legs of a broken draft stay together for as long as they make a legal duty" {
+  network = network_of([hourly(5, 11)])
+  drafts = break_up_illegal(network, [joined([], network.legs)])
+  expect drafts.map(draft => duty_text(network, draft))
+    == ["0: 05:00 Depot, 09:00 North", "0: 09:00 North, 11:00 Depot"]
+}
+
 test "a driver who stays on a tram has one piece" {
   expect drafts_for(["05:00 Depot, 06:00 North, 07:00 Depot"]) == ["0: 05:00 Depot, 07:00 Depot"]
 }

@@ -1,13 +1,15 @@
 // Planning a day's duties.
 import ./bounds { may_allow_a_duty }
-import ./cutting { cut }
+import ./cutting { Awkwardness, cut }
 import ./depot { Depot, Terms }
-import ./joining { Draft, are_broken_up, break_up_illegal, drafts_follow, join, times_drafted }
+import ./joining {
+  Draft, are_broken_up, break_up_illegal, drafts_follow, is_regrouping, join, times_drafted,
+}
 import ./legal { changes_at_relief_stops, has_relief_ends, is_legal, keeps_rules }
 import ./network { Network, needs_driver }
 import ./pay { minutes_owed, minutes_worked, paid_minutes }
 import ./pieces { Piece, TramMinute, all_follow, times_covered }
-import ./swapping { Effort, Outcome, improve, mend, outcome_of }
+import ./swapping { Effort, Outcome, improve, mend, outcome_of, total_cost }
 
 // Duties are in order of signing on, and uncovered work is by tram and then by time.
 pub data Roster { duties: List<Duty>, uncovered: List<Uncovered> }
@@ -75,14 +77,21 @@ pub fn plan(network: Network, effort: Effort = Effort {}) -> Roster {
   }
 
   first = begin_plan(network)
-  var roster = first.roster
-  roster.add(network, improve(network, mend(network, first.drafts, effort), effort))
+  var roster = first.roster, drafts = first.drafts
+  for sketch in first.sketches { drafts = mend(network, drafts, sketch, effort) }
+  roster.add(network, improve(network, drafts, effort))
   roster.sort(network)
   roster
 }
 
 // A plan before any swapping. Its roster has only the legs that no duty could include.
-type Start { roster: Roster, drafts: List<Draft> }
+type Start {
+  roster: Roster,
+  // The rest of the work, cut and joined in each way. These drafts needn't be legal.
+  sketches: List<List<Draft>>,
+  // The better sketch, with its illegal drafts broken up.
+  drafts: List<Draft>,
+}
 
 spec fn Start.outcome(self, network: Network) -> Outcome {
   @roster.outcome().plus(outcome_of(network, @drafts))
@@ -96,6 +105,7 @@ fn begin_plan(network: Network) -> Start {
 
   claim result.roster.is_sound(network)
   claim drafts_follow(result.drafts, network.legs) and are_broken_up(network, result.drafts)
+  claim every sketch in result.sketches { is_regrouping(result.drafts, sketch, network.legs) }
 
   has_hope = may_allow_a_duty(network)
   var roster = Roster { duties: [], uncovered: [] }, workable = List<Piece>()
@@ -115,8 +125,13 @@ fn begin_plan(network: Network) -> Start {
     }
   }
 
-  // `cut` and `join` aren't proved to leave only single legs illegal, so this makes sure of it.
-  Start { roster, drafts: break_up_illegal(network, join(network, cut(network, workable))) }
+  var sketches = Awkwardness.all.map(measure => join(network, cut(network, workable, measure)))
+  sketches.dedup()
+  drafts = sketches
+      .map(sketch => break_up_illegal(network, sketch))
+      .min_by(drafts => total_cost(network, drafts))
+    else panic("there's a way to cut")
+  Start { roster, sketches, drafts }
 }
 
 // The first rule in full, from what the depot supplied to the roster.

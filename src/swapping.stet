@@ -88,14 +88,23 @@ const first_mending_temperature = 0.3
 const last_mending_temperature = 150.0
 const illegal_weight = 30.0
 
-// A tram usually takes two or three drivers. With tight terms there can be hundreds of drafts for
-// each, but a round of mending is only as long as if there were this many.
-const mended_drafts_per_tram = 4
+// A round of mending has this many passes, which each try this many swaps for every trouble.
+const passes_per_round = 20
+const tries_per_pass = 15
 
 // Looks for duties that take several swaps to put together, which `improve` can't, since it sees no
 // gain until the last of them. It starts cold, to disturb little where a small change will do, and
 // only heats up while some work is still uncovered.
-pub fn mend(network: Network, take drafts: List<Draft>, effort: Effort) -> List<Draft> {
+//
+// `sketch` has the same work as `drafts`, which are returned unless a round ends with better ones.
+pub fn mend(
+  network: Network,
+  take drafts: List<Draft>,
+  sketch: [Draft],
+  effort: Effort,
+) -> List<Draft> {
+  proved require is_regrouping(drafts, sketch, network.legs)
+
   claim is_regrouping(old drafts, result, network.legs)
   claim outcome_of(network, result).is_no_worse_than(outcome_of(network, old drafts))
   claim if effort.rounds == 0 { result == old drafts }
@@ -103,7 +112,9 @@ pub fn mend(network: Network, take drafts: List<Draft>, effort: Effort) -> List<
     are_broken_up(network, result)
   }
 
-  var search = Search(network, drafts, effort.seed)
+  // Tight terms can leave hundreds of illegal drafts for each tram, which mustn't take any longer.
+  troubles = min(illegal_positions(network, sketch).size, network.tram_names.size)
+  var search = Search(network, sketch, effort.seed)
   var best = drafts, best_cost = total_cost(network, best)
   for round in 0..effort.rounds {
     invariant is_regrouping(old drafts, search.drafts, network.legs)
@@ -111,7 +122,7 @@ pub fn mend(network: Network, take drafts: List<Draft>, effort: Effort) -> List<
     invariant outcome_of(network, best).is_no_worse_than(outcome_of(network, old drafts))
 
     temperature = temperature_in(round, effort, first_mending_temperature, last_mending_temperature)
-    search.run_mending_round(network, temperature)
+    search.run_mending_round(network, temperature, troubles)
     candidate = break_up_illegal(network, search.drafts)
     cost = total_cost(network, candidate)
     if cost < best_cost { (best, best_cost) = (candidate, cost) }
@@ -236,17 +247,27 @@ fn Search.run_round(edit self, network: Network, temperature: F64) {
   }
 }
 
-// Only an illegal draft starts a swap here, so the rest are left alone unless they can help.
-fn Search.run_mending_round(edit self, network: Network, temperature: F64) {
+// Only an illegal draft starts a swap here, so the rest are left alone unless they can help. A swap
+// may pass an overrun on to another draft, so each pass finds the illegal ones afresh.
+fn Search.run_mending_round(edit self, network: Network, temperature: F64, troubles: Size) {
   claim is_regrouping(old @drafts, @drafts, network.legs)
 
-  count = min(@drafts.size, mended_drafts_per_tram * network.tram_names.size)
-  for _ in 0..tries_per_round * count {
-    one = @rng.below(@drafts.size)
-    if not is_legal(network, @drafts[one]) {
+  for _ in 0..passes_per_round {
+    illegal = illegal_positions(network, @drafts)
+    for _ in 0..tries_per_pass * troubles {
+      one = @rng.choice(illegal) else return
       @try_swap(network, one, temperature, draft => mending_energy(network, draft))
     }
   }
+}
+
+fn illegal_positions(network: Network, drafts: [Draft]) -> List<Size> {
+  var positions = List<Size>()
+  for at, draft in drafts {
+    if not draft.is_empty() and not is_legal(network, draft) { positions.push(at) }
+  }
+
+  positions
 }
 
 fn Search.try_swap(

@@ -45,7 +45,7 @@ test "work that can be driven isn't left uncovered with work that can't" {
 
 test "the effort alone decides the result, and no rounds change nothing" {
   network = network_of([hourly(5, 24), hourly(6, 20)])
-  drafts = join(network, cut(network, network.legs))
+  drafts = join(network, cut(network, network.legs, :length))
   effort = Effort { rounds: 5, seed: each(0..3) }
   expect improve(network, drafts, effort) == improve(network, drafts, effort)
   expect total_cost(network, improve(network, drafts, effort)) < total_cost(network, drafts)
