@@ -9,7 +9,7 @@ import ./legal { changes_at_relief_stops, has_relief_ends, is_legal, keeps_rules
 import ./network { Network, needs_driver }
 import ./pay { minutes_owed, minutes_worked, paid_minutes }
 import ./pieces { Piece, TramMinute, all_follow, times_covered }
-import ./swapping { Effort, Outcome, improve, mend, outcome_of, total_cost }
+import ./swapping { Effort, Outcome, improve, mend_best, outcome_of, total_cost }
 
 // Duties are in order of signing on, and uncovered work is by tram and then by time.
 pub data Roster { duties: List<Duty>, uncovered: List<Uncovered> }
@@ -77,9 +77,11 @@ pub fn plan(network: Network, effort: Effort = Effort {}) -> Roster {
   }
 
   first = begin_plan(network)
-  var roster = first.roster, drafts = first.drafts
-  for sketch in first.sketches { drafts = mend(network, drafts, sketch, effort) }
-  roster.add(network, improve(network, drafts, effort))
+  var roster = first.roster
+  roster.add(
+    network,
+    improve(network, mend_best(network, first.drafts, first.sketches, effort), effort),
+  )
   roster.sort(network)
   roster
 }

@@ -92,18 +92,14 @@ const illegal_weight = 30.0
 const passes_per_round = 20
 const tries_per_pass = 15
 
-// Looks for duties that take several swaps to put together, which `improve` can't, since it sees no
-// gain until the last of them. It starts cold, to disturb little where a small change will do, and
-// only heats up while some work is still uncovered.
-//
-// `sketch` has the same work as `drafts`, which are returned unless a round ends with better ones.
-pub fn mend(
+// Mends each sketch, which has the same work as `drafts`, and returns the cheapest of them all.
+pub fn mend_best(
   network: Network,
   take drafts: List<Draft>,
-  sketch: [Draft],
+  sketches: [List<Draft>],
   effort: Effort,
 ) -> List<Draft> {
-  proved require is_regrouping(drafts, sketch, network.legs)
+  proved require every sketch in sketches { is_regrouping(drafts, sketch, network.legs) }
 
   claim is_regrouping(old drafts, result, network.legs)
   claim outcome_of(network, result).is_no_worse_than(outcome_of(network, old drafts))
@@ -112,21 +108,43 @@ pub fn mend(
     are_broken_up(network, result)
   }
 
+  if effort.rounds == 0 { return drafts }
+
+  // The sketch with fewer duties at first may be the one that can't be improved, so rivals are
+  // judged after a short trial.
+  trial = Effort { ..effort, rounds: if sketches.size > 1 { effort.rounds / 10 } else { 0 } }
+  var best = drafts
+  for sketch in sketches {
+    invariant is_regrouping(old drafts, best, network.legs)
+    invariant outcome_of(network, best).is_no_worse_than(outcome_of(network, old drafts))
+
+    tried = improve(network, mend(network, sketch, effort), trial)
+    if total_cost(network, tried) < total_cost(network, best) { best = tried }
+  }
+
+  best
+}
+
+// Looks for duties that take several swaps to put together, which `improve` can't, since it sees no
+// gain until the last of them. It starts cold, to disturb little where a small change will do, and
+// only heats up while some work is still uncovered.
+fn mend(network: Network, sketch: [Draft], effort: Effort) -> List<Draft> {
+  claim is_regrouping(sketch, result, network.legs)
+  claim if drafts_follow(sketch, network.legs) { are_broken_up(network, result) }
+
   // Tight terms can leave hundreds of illegal drafts for each tram, which mustn't take any longer.
   troubles = min(illegal_positions(network, sketch).size, network.tram_names.size)
   var search = Search(network, sketch, effort.seed)
-  var best = drafts, best_cost = total_cost(network, best)
+  var best = break_up_illegal(network, sketch), best_cost = total_cost(network, best)
   for round in 0..effort.rounds {
-    invariant is_regrouping(old drafts, search.drafts, network.legs)
-    invariant best_cost.measures(outcome_of(network, best))
-    invariant outcome_of(network, best).is_no_worse_than(outcome_of(network, old drafts))
+    invariant is_regrouping(sketch, search.drafts, network.legs)
 
+    if best_cost.uncovered == 0 { break }
     temperature = temperature_in(round, effort, first_mending_temperature, last_mending_temperature)
     search.run_mending_round(network, temperature, troubles)
     candidate = break_up_illegal(network, search.drafts)
     cost = total_cost(network, candidate)
     if cost < best_cost { (best, best_cost) = (candidate, cost) }
-    if cost.uncovered == 0 { break }
   }
 
   best
