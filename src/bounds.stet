@@ -1,16 +1,16 @@
 // A quick way to tell that the terms allow no duty at all, so that none is searched for.
 import ./legal { has_relief_ends, keeps_rules }
 import ./network { Network }
-import ./pieces { Piece }
+import ./pieces { Piece, Point }
 import ./stops { Stop, depot_stop }
 
 // Is only false if even the shortest imaginable duty, with a meal or without, is over a limit. It
-// pays no heed to when the trams run, so there may be no duty though it's true.
+// judges each spell between meals by itself, so there may be no duty though it's true.
 pub fn may_allow_a_duty(network: Network) -> Bool {
   claim result or every leg in network.legs { not keeps_rules(network, [leg]) }
 
   (terms, room) = (network.terms, network.stops.mess_room)
-  legs = network.legs.filter(leg => may_be_driven(network, leg))
+  legs = network.legs.filter(leg => may_be_driven(network, leg)).sorted_by(leg => leg.start.time)
   if legs.is_empty() { return false }
 
   whole = terms.sign_on + shortest_spell(network, legs, depot_stop, depot_stop) + terms.sign_off
@@ -26,8 +26,12 @@ fn may_be_driven(network: Network, leg: Piece) -> Bool {
   has_relief_ends(network, leg) and leg.minutes() <= network.terms.max_continuous_driving
 }
 
-// The least time that it could take to walk from one stop, drive one leg or more, and walk to
-// another.
+// A spell of work that has reached the end of a leg, and the latest that it could have begun.
+data Spell { since: Int, end: Point }
+
+// The least time that it takes to walk from one stop, drive one leg or more, and walk to another.
+// If that's over `max_without_meal`, the result may be greater still. Legs are in order of
+// starting.
 fn shortest_spell(network: Network, legs: [Piece], from: Stop?, to: Stop?) -> Int {
   require legs.size > 0
 
@@ -35,16 +39,23 @@ fn shortest_spell(network: Network, legs: [Piece], from: Stop?, to: Stop?) -> In
     result <= walk(network, from, leg.start.stop) + leg.minutes() + walk(network, leg.end.stop, to)
   }
 
-  var only_leg = Int.max_value(), first_leg = Int.max_value(), last_leg = Int.max_value()
+  var shortest = Int.max_value(), spells = List<Spell>()
   for leg in legs {
-    there = walk(network, from, leg.start.stop)
-    onward = walk(network, leg.end.stop, to)
-    only_leg = min(only_leg, there + leg.minutes() + onward)
-    first_leg = min(first_leg, there + leg.minutes())
-    last_leg = min(last_leg, leg.minutes() + onward)
+    start = leg.start
+    spells.retain(spell => start.time - spell.since < min(shortest, network.terms.max_without_meal))
+
+    var since = start.time - walk(network, from, start.stop)
+    for spell in spells {
+      if spell.end.time + network.stops.walk(spell.end.stop, start.stop) <= start.time {
+        since = max(since, spell.since)
+      }
+    }
+
+    shortest = min(shortest, leg.end.time + walk(network, leg.end.stop, to) - since)
+    spells.push(Spell { since, end: leg.end })
   }
 
-  min(only_leg, first_leg + last_leg)
+  shortest
 }
 
 // A stop that's none could be anywhere, so it takes no time to reach.
