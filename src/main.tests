@@ -374,7 +374,7 @@ test "damaged cards are refused or judged, and never panic" (position: u16, new_
   expect report_text(report).ends_with(" new\n")
 }
 
-// The rest of these tests are of the mess room.
+// The next tests are of the mess room.
 const three_stops = `
   {"depot": "D", "relief_stops": ["A", "B"],
    "walks": [{"from": "D", "to": "A", "minutes": 10}, {"from": "D", "to": "B", "minutes": 15},
@@ -472,7 +472,52 @@ test "a kept duty's meal moves to the mess room" with scenarios {
 
     roster = run_command("- --json", input: three_stops).stdout
     output = run_keeping(with_mess_room("D"), roster)
-    expect only_duty(output) == ["Duty 1: 6h35 paid, 5h30 driving (kept)"] + meal_at_depot
+    expect only_duty(output) == ["Duty 1: 6h35 paid, 5h30 driving (kept, changed)"] + meal_at_depot
     expect output.stdout.ends_with("\n1 kept, 0 dropped, 0 new\n")
+  })
+}
+
+// The rest of these tests are of kept cards whose steps have changed.
+const long_day = `
+  {"depot": "D", "relief_stops": ["A"],
+   "walks": [{"from": "D", "to": "A", "minutes": 10}],
+   "terms": {"max_continuous_driving": 240, "min_meal": 40, "max_without_meal": 300,
+     "max_span": 720, "sign_on": 10, "sign_off": 5},
+   "trams": [
+     {"name": "T1", "workings": [[{"time": "06:00", "stop": "D"}, {"time": "09:00", "stop": "A"},
+       {"time": "12:00", "stop": "D"}]]},
+     {"name": "T2", "workings": [[{"time": "18:00", "stop": "D"}, {"time": "21:00", "stop": "D"}]]}
+   ]}
+  `
+
+fn headings(output: CommandResult) -> List<Text> {
+  outline(output).filter(line => line.starts_with("Duty "))
+}
+
+test "a kept card is marked if a longer walk moves its signing" with scenarios {
+  farther = long_day.replace(": 10}", ": 25}")
+  with_tool(() => {
+    roster = run_command("- --json", input: long_day).stdout
+    output = run_keeping(farther, roster)
+    expect headings(output) == [
+      "Duty 1: 3h40 paid, 3h00 driving (kept, changed)",
+      "Duty 2: 3h40 paid, 3h00 driving (kept, changed)",
+      "Duty 3: 3h15 paid, 3h00 driving (kept)",
+    ]
+
+    expect output.exit_code == 0 and output.stdout.ends_with("\n3 kept, 0 dropped, 0 new\n")
+
+    printed = run_keeping(farther, roster, "--json").stdout
+    marks = printed.lines().filter(line => line.contains(`"changed"`)).map(line => line.trim())
+    expect marks == [`"changed": true,`, `"changed": true,`, `"changed": false,`]
+
+    drives_alone = cards_json([
+      card_json(1, ["T1: 06:00 D, 09:00 A"]),
+      card_json(2, ["T1: 09:00 A, 12:00 D"]),
+      card_json(3, ["T2: 18:00 D, 21:00 D"]),
+    ])
+
+    unmarked = output.stdout.replace(", changed", "")
+    expect run_keeping(farther, each(printed, drives_alone)).stdout == unmarked
   })
 }
