@@ -1,4 +1,9 @@
+import json
+import random
 import ./audit { some_depot, with_some_mess_room }
+import ./depot { Depot }
+import ./given { read_cards }
+import ./printing { report_text }
 import ./samples { given_card, hourly, network_eating_at, network_of, written_drive }
 
 fn around(trams: [Str], cards: [GivenCard]) -> Report {
@@ -84,4 +89,40 @@ test "a roster that's given back is kept whole" (seed: Int, rounds: u8, other_se
   again = plan_around(network, first.cards.map(card => card.as_given()), effort)
   expect again.dropped == []
   expect again.cards[..first.cards.size] == first.cards.map(card => Card { ..card, kept: true })
+}
+
+// Changes one thing that a card's other steps depend on, or else nothing.
+fn with_some_change(take depot: Depot, seed: Int) -> Depot {
+  var rng = random.new(~seed)
+  match rng.below(6) {
+    0 => depot.walks[rng.below(depot.walks.size)].minutes = rng.below(30)
+    1 => depot.terms.sign_on = rng.below(20)
+    2 => depot.terms.sign_off = rng.below(20)
+    3 => depot.terms.min_meal = rng.between(1, 60)
+    4 => depot = with_some_mess_room(depot, rng.below(3))
+    else => depot.terms.min_paid = rng.below(300)
+  }
+
+  depot
+}
+
+test "a printed card that's kept is marked as changed exactly when its steps differ" {
+  var marked = 0, unmarked = 0
+  for seed in 0..300 {
+    depot = some_depot(seed, max_trams: 4, max_calls: 7)
+    first = report_of(Network(depot), plan(Network(depot), Effort { rounds: 0 }))
+    given = first.cards.map(card => card.as_given())
+    expect read_cards(json.encode(first)) == given
+
+    report = plan_around(Network(with_some_change(depot, seed)), given, Effort { rounds: 0 })
+    headings =
+      report_text(report).lines().filter(line => line.starts_with("Duty ")).map(line => Text(line))
+    for at, card in report.cards {
+      differs = card.kept == true and card.steps != first.cards[card.number - 1].steps
+      expect headings[at].ends_with(" (kept, changed)") == differs
+      if differs { marked += 1 } else { unmarked += 1 }
+    }
+  }
+
+  expect marked >= 100 and unmarked >= 100
 }
