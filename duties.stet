@@ -31,6 +31,7 @@ pub type Effort = swapping.Effort
 
 // What it may give back. `Card.as_given` and `read_cards` make these from an earlier report.
 pub type GivenCard = given.GivenCard
+pub type GivenStep = given.GivenStep
 pub type Drive = given.Drive
 
 // What it gets back.

@@ -2,7 +2,7 @@
 import json { Json }
 import ./clock { Time }
 import ./depot { Terms }
-import ./given { Drive, DropReason, GivenCard }
+import ./given { Drive, DropReason, GivenCard, GivenStep }
 import ./judging { as_drive, drives_of }
 import ./legal {
   Break, break_between, break_stop, has_meal_after, has_meal_between, keeps_rules, sign_on_time,
@@ -20,7 +20,8 @@ import ./stops { Stop, depot_stop }
 
 part proofs/cards
 
-// `dropped` and each card's `kept` are none, and so not in the JSON, if the day was planned afresh.
+// `dropped`, and each card's `kept` and `changed`, are none if the day was planned afresh. They're
+// then not in the JSON.
 pub data Report {
   cards: List<Card>,
   dropped: List<DroppedDuty>? = none,
@@ -31,6 +32,8 @@ pub data Report {
 pub data Card {
   number: Int,
   kept: Bool? = none,
+  // Whether it's kept, but with other steps than were given, so that it has to be reissued.
+  changed: Bool? = none,
   paid_minutes: Int,
   driving_minutes: Int,
   steps: List<Step>,
@@ -92,7 +95,15 @@ pub fn Report.uncovered_minutes(self) -> Int {
 }
 
 pub fn Card.as_given(self) -> GivenCard {
-  GivenCard { number: @number, drives: @steps.filter_map(step => step.drive()) }
+  GivenCard {
+    number: @number,
+    drives: @steps.filter_map(step => step.drive()),
+    steps: @steps.map(step => step.as_given()),
+  }
+}
+
+pub fn Step.as_given(self) -> GivenStep {
+  GivenStep { activity: @activity, start: @start, from: @from, end: @end, to: @to }
 }
 
 pub fn Step.drive(self) -> Drive? {
@@ -100,7 +111,7 @@ pub fn Step.drive(self) -> Drive? {
 }
 
 pub fn card_of(network: Network, duty: Duty, number: Int) -> Card {
-  claim result.number == number and result.kept is none
+  claim result.number == number and result.kept is none and result.changed is none
   claim if duty.is_sound(network) {
     is_true_card(network.depot, result) and show_driving_of(network, result.steps, duty.pieces)
   }

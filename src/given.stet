@@ -1,11 +1,27 @@
 // The cards that the depot gives back, to be kept if they still work.
 import json { Json }
+import ./cards { Activity, Step }
 import ./clock { Time }
 import ./roster { Reason }
 
 // All of a card that counts. Its drives may be in any order.
-pub data GivenCard { number: Int, drives: List<Drive> }
+pub data GivenCard {
+  number: Int,
+  drives: List<Drive>,
+  // Every step, with the drives, in the order given. They only decide whether it has `changed`.
+  steps: List<GivenStep> = [],
+}
+
 pub data Drive { tram: Text, start: Time, from: Text, end: Time, to: Text }
+
+// A detail that was left out is none.
+pub data GivenStep {
+  activity: Activity,
+  start: Time? = none,
+  from: Text? = none,
+  end: Time? = none,
+  to: Text? = none,
+}
 
 // A card is dropped for the first of these that applies anywhere in it.
 pub type DropReason =
@@ -56,6 +72,11 @@ pub fn GivenCard.drives_in_order(self) -> List<Drive> {
   @drives.sorted_by(drive => drive.start.minutes)
 }
 
+// A card that was given as drives alone has nothing to compare, so it never differs.
+pub fn GivenCard.differs_from(self, steps: [Step]) -> Bool {
+  @steps.any(step => step.activity is not :drive) and @steps != steps.map(step => step.as_given())
+}
+
 // Puts the cards in order of number, and refuses any that make no sense whatever the timetable.
 pub fn checked_in_order(given: [GivenCard]) -> List<GivenCard> fails GivenProblem {
   claim succeeds == are_sound(given)
@@ -90,6 +111,7 @@ pub fn read_cards(source: [u8]) -> List<GivenCard> fails json.Error {
   json.decode_strict<WrittenReport>(source).cards.map(card => GivenCard {
     number: card.number,
     drives: card.steps.filter_map(step => if step is :drive(drive) { drive } else { none }),
+    steps: card.steps.map(step => step.as_given()),
   })
 }
 
@@ -103,6 +125,7 @@ data WrittenReport {
 data WrittenCard {
   number: Int,
   kept: Bool?,
+  changed: Bool?,
   paid_minutes: Int?,
   driving_minutes: Int?,
   steps: List<WrittenStep>,
@@ -110,15 +133,36 @@ data WrittenCard {
 
 type WrittenStep =
   | drive(Drive)
-  | sign_on(IgnoredStep)
-  | walk(IgnoredStep)
-  | meal(IgnoredStep)
-  | wait(IgnoredStep)
-  | sign_off(IgnoredStep)
+  | sign_on(OtherStep)
+  | walk(OtherStep)
+  | meal(OtherStep)
+  | wait(OtherStep)
+  | sign_off(OtherStep)
 
-data IgnoredStep { tram: Text?, start: Time?, from: Text?, end: Time?, to: Text? }
+data OtherStep { tram: Text?, start: Time?, from: Text?, end: Time?, to: Text? }
 data IgnoredWork { tram: Text?, start: Time?, from: Text?, end: Time?, to: Text?, reason: Reason? }
 data IgnoredDrop { number: Int?, reason: DropReason? }
 
 WrittenReport is Json
 WrittenStep is Json { tag = :member("activity") }
+
+fn WrittenStep.as_given(self) -> GivenStep {
+  match self {
+    :drive(drive) => GivenStep {
+      activity: :drive,
+      start: drive.start,
+      from: drive.from,
+      end: drive.end,
+      to: drive.to,
+    }
+    :sign_on(step) => step.as_given(:sign_on)
+    :walk(step) => step.as_given(:walk)
+    :meal(step) => step.as_given(:meal)
+    :wait(step) => step.as_given(:wait)
+    :sign_off(step) => step.as_given(:sign_off)
+  }
+}
+
+fn OtherStep.as_given(self, activity: Activity) -> GivenStep {
+  GivenStep { activity, start: @start, from: @from, end: @end, to: @to }
+}

@@ -2,7 +2,7 @@ import ./samples { given_card }
 
 const drive = `{"tram":"T1","start":"06:00","from":"D","end":"08:00","to":"A","activity":"drive"}`
 const sample = """
-  \{"cards": [\{"number": 7, "kept": false, "paid_minutes": -1, "steps": [
+  \{"cards": [\{"number": 7, "kept": false, "changed": true, "paid_minutes": -1, "steps": [
      \{"activity": "sign_on", "start": "-00:05", "end": "-09:00"}, DRIVE, \{"activity": "meal"}]}],
    "dropped": [\{"number": 9, "reason": "late_meal"}, \{}],
    "uncovered": [\{"tram": "T2", "reason": "too_long"}]}
@@ -13,10 +13,23 @@ fn read_refusal(before: Str, after: Str) -> Text {
   "accepted"
 }
 
-test "only a card's number and its drives count" {
+test "only a card's number and its steps count" {
   seven = given_card(7, ["T1: 06:00 D, 08:00 A"])
-  expect read_cards(sample) == [seven]
-  expect read_cards("\{\"cards\": [\{\"number\": 7, \"steps\": [{drive}]}]}") == [seven]
+  steps = [
+    GivenStep { activity: :sign_on, start: Time { minutes: -5 }, end: Time { minutes: -540 } },
+    GivenStep {
+      activity: :drive,
+      start: Time { minutes: 360 },
+      from: "D",
+      end: Time { minutes: 480 },
+      to: "A",
+    },
+    GivenStep { activity: :meal },
+  ]
+
+  expect read_cards(sample) == [GivenCard { ..seven, steps }]
+  expect read_cards("\{\"cards\": [\{\"number\": 7, \"steps\": [{drive}]}]}")
+    == [GivenCard { ..seven, steps: [steps[1]] }]
   expect read_cards(`{"cards": []}`).is_empty()
 }
 

@@ -1,11 +1,11 @@
 // What a report promises about the cards that were given back, for claims. Like promises.stet, it
 // uses only the cards and what the depot supplied.
-import ./cards { Card, DroppedDuty, Report }
+import ./cards { Card, DroppedDuty, Report, Step }
 import ./depot { Depot, Tram }
-import ./given { Drive, DropReason, GivenCard }
+import ./given { Drive, DropReason, GivenCard, GivenStep }
 import ./network { needs_driver }
 import ./pieces { TramMinute }
-import ./promises { drives_on, times_driven }
+import ./promises { drives_on, is_true_card, times_driven }
 
 pub spec fn accounts_for_each_card(depot: Depot, given: [GivenCard], report: Report) -> Bool {
   dropped = report.dropped else return false
@@ -31,12 +31,43 @@ pub spec fn comes_back_as(given: GivenCard, card: Card) -> Bool {
   card.kept == true
     and card.number == given.number
     and drives_on(card.steps) == given.drives_in_order()
+    and card.changed == has_changed(given, card.steps)
 }
 
-// No other card is called kept.
+// It was given with more than drives, and its steps aren't just those, in that order.
+pub spec fn has_changed(given: GivenCard, steps: [Step]) -> Bool {
+  (any step in given.steps { step.activity is not :drive })
+    and (given.steps.size != steps.size
+      or any at, step in steps { not shows(given.steps[at], step) })
+}
+
+spec fn shows(given: GivenStep, step: Step) -> Bool {
+  given.activity == step.activity
+    and given.start == step.start
+    and given.from == step.from
+    and given.end == step.end
+    and given.to == step.to
+}
+
+// A card from a report is marked exactly when its driver would see some other activity, time or
+// stop.
+pub proof fn a_printed_card_is_marked_if_it_differs(depot: Depot, printed: Card, card: Card) {
+  require is_true_card(depot, printed)
+
+  spec is_same = card.steps.size == printed.steps.size and every at, step in card.steps {
+    Step { ..step, tram: none } == Step { ..printed.steps[at], tram: none }
+  }
+
+  claim if printed.as_given() returns given and comes_back_as(given, card) {
+    card.changed == not is_same
+  }
+}
+
+// No other card is called kept or changed.
 pub spec fn are_all_given(given: [GivenCard], cards: [Card]) -> Bool {
   every card in cards {
-    card.kept == false or any old_card in given { comes_back_as(old_card, card) }
+    (card.kept == false and card.changed == false)
+      or any old_card in given { comes_back_as(old_card, card) }
   }
 }
 

@@ -3,8 +3,8 @@ import ./cards { Card, DroppedDuty, Report, UncoveredWork, card_of, report_of, s
 import ./given { GivenCard, GivenProblem, are_sound, checked_in_order }
 import ./judging { broken_rule, drives_of, piece_of }
 import ./keep_promises {
-  accounts_for_each_card, are_true_drops, comes_back_as, fits_timetable, highest_number,
-  is_first_to_share, is_kept_or_dropped, is_true_drop, shares_a_minute,
+  accounts_for_each_card, are_true_drops, comes_back_as, fits_timetable, has_changed,
+  highest_number, is_first_to_share, is_kept_or_dropped, is_true_drop, shares_a_minute,
 }
 import ./legal { has_time_to_walk, keeps_rules }
 import ./network { Network }
@@ -44,12 +44,20 @@ fn numbered_after(highest: Int, cards: [Card]) -> List<Card> {
   claim succeeds == (highest + cards.size <= Int.max_value())
   claim if succeeds {
     result.size == cards.size and every at, card in result {
-      card.number == highest + at + 1 and card.kept == false and has_same_work(card, cards[at])
+      card.number == highest + at + 1
+        and card.kept == false
+        and card.changed == false
+        and has_same_work(card, cards[at])
     }
   }
 
   if highest > Int.max_value() - cards.size { fail GivenProblem.no_numbers_left(highest) }
-  List.filled_by(cards.size, at => Card { ..cards[at], number: highest + at + 1, kept: false })
+  List.filled_by(cards.size, at => Card {
+    ..cards[at],
+    number: highest + at + 1,
+    kept: false,
+    changed: false,
+  })
 }
 
 // The cards that have been judged so far.
@@ -105,7 +113,7 @@ fn Judged.add(edit self, network: Network, card: GivenCard) {
   } else if @first_driver(network, pieces) is some(other_duty) {
     @dropped.push(DroppedDuty { number, reason: :already_driven, other_duty })
   } else {
-    @keep(network, number, pieces)
+    @keep(network, card, pieces)
   }
 }
 
@@ -122,19 +130,21 @@ fn Judged.first_driver(self, network: Network, pieces: [Piece]) -> Int? {
   first
 }
 
-fn Judged.keep(edit self, network: Network, number: Int, pieces: [Piece]) {
+fn Judged.keep(edit self, network: Network, given: GivenCard, pieces: [Piece]) {
   proved require keeps_rules(network, pieces), all_follow(pieces, network.legs)
   proved require @knows_drivers(network), @are_free(network, pieces)
-  proved require every earlier in @kept { earlier.number < number }
+  proved require every earlier in @kept { earlier.number < given.number }
 
   claim @knows_drivers(network) and @dropped == old @dropped
   claim @kept.last() is some(card)
     and @kept == old @kept + [card]
-    and card.number == number
+    and card.number == given.number
     and card.kept == true
+    and card.changed == has_changed(given, card.steps)
     and drives_on(card.steps) == drives_of(network, pieces)
 
   spec before = self
+  number = given.number
   legs = legs_in(network, pieces)
   for at, leg in legs {
     invariant every other: Piece {
@@ -145,7 +155,9 @@ fn Judged.keep(edit self, network: Network, number: Int, pieces: [Piece]) {
   }
 
   duty = Duty { pieces, paid_minutes: paid_minutes(network, pieces) }
-  @kept.push(Card { ..card_of(network, duty, number), kept: true })
+  fresh = card_of(network, duty, number)
+  changed = given.differs_from(fresh.steps)
+  @kept.push(Card { ..fresh, kept: true, changed })
   proof one_more_driver(network, before, self, pieces, legs, @kept[before.kept.size])
 }
 

@@ -2,9 +2,9 @@ import json
 import random
 import ./audit { some_depot, with_some_mess_room }
 import ./depot { Depot }
-import ./given { read_cards }
+import ./given { GivenStep, read_cards }
 import ./printing { report_text }
-import ./samples { given_card, hourly, network_eating_at, network_of, written_drive }
+import ./samples { drives_alone, given_card, hourly, network_eating_at, network_of, written_drive }
 
 fn around(trams: [Str], cards: [GivenCard]) -> Report {
   plan_around(network_of(trams), cards, Effort { rounds: 20 })
@@ -13,13 +13,13 @@ fn around(trams: [Str], cards: [GivenCard]) -> Report {
 test "a kept duty gets no more work, and its drives aren't joined" {
   drives = ["0: 05:00 Depot, 06:00 North", "0: 06:00 North, 07:00 North"]
   report = around([hourly(5, 8)], [given_card(4, drives.reversed())])
-  expect report.cards.map(card => (card.as_given(), card.kept else panic("it's marked")))
+  expect report.cards.map(card => (drives_alone(card), card.kept else panic("it's marked")))
     == [(given_card(4, drives), true), (given_card(5, ["0: 07:00 North, 08:00 Depot"]), false)]
 }
 
 test "a new duty doesn't drive through a kept one" {
   report = around([hourly(5, 8)], [given_card(1, ["0: 06:00 North, 07:00 North"])])
-  expect report.cards[1].as_given()
+  expect drives_alone(report.cards[1])
     == given_card(2, ["0: 05:00 Depot, 06:00 North", "0: 07:00 North, 08:00 Depot"])
 }
 
@@ -75,7 +75,7 @@ test "with no cards, the day is planned as usual" (seed: Int) {
   effort = Effort { rounds: 1, seed }
   usual = report_of(network, plan(network, effort))
   expect plan_around(network, [], effort) == Report {
-    cards: usual.cards.map(card => Card { ..card, kept: false }),
+    cards: usual.cards.map(card => Card { ..card, kept: false, changed: false }),
     dropped: [],
     uncovered: usual.uncovered,
   }
@@ -88,7 +88,8 @@ test "a roster that's given back is kept whole" (seed: Int, rounds: u8, other_se
   effort = Effort { rounds: rounds % 3, seed: other_seed }
   again = plan_around(network, first.cards.map(card => card.as_given()), effort)
   expect again.dropped == []
-  expect again.cards[..first.cards.size] == first.cards.map(card => Card { ..card, kept: true })
+  expect again.cards[..first.cards.size]
+    == first.cards.map(card => Card { ..card, kept: true, changed: false })
 }
 
 // Changes one thing that a card's other steps depend on, or else nothing.
@@ -125,4 +126,27 @@ test "a printed card that's kept is marked as changed exactly when its steps dif
   }
 
   expect marked >= 100 and unmarked >= 100
+}
+
+test "a card is changed if any step is missing, extra, out of place or lacks a detail" {
+  trams = ["05:00 North, 06:00 Depot"]
+  var card = around(trams, []).cards[0].as_given()
+  expect around(trams, [card]).cards[0].changed == false
+
+  match each(0..8) {
+    0 => card.steps.truncate(3)
+    1 => card.steps.push(GivenStep { activity: :wait })
+    2 => card.steps.swap(1, 2)
+    3 => card.steps[1].activity = :wait
+    4 => card.steps[1].start = none
+    5 => card.steps[1].from = none
+    6 => card.steps[1].end = none
+    else => card.steps[1].to = none
+  }
+
+  report = around(trams, [card])
+  expect report.cards[0].kept == true and report.cards[0].changed == true
+
+  card.steps.retain(step => step.activity is :drive)
+  expect around(trams, [card]).cards[0].changed == false
 }

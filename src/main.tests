@@ -315,7 +315,7 @@ test "uncovered work stays uncovered, and outranks a dropped card" with scenario
     Report { cards, uncovered, .. } = report_in(first)
     expect again.exit_code == 1 and uncovered.size == 1
     expect report_in(again)
-      == Report { cards: [Card { ..cards[0], kept: true }], dropped: [], uncovered }
+      == Report { cards: [Card { ..cards[0], kept: true, changed: false }], dropped: [], uncovered }
     expect run_keeping(depot, duty_seven).exit_code == 1
   })
 }

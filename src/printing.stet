@@ -19,7 +19,14 @@ pub fn report_text(report: Report) -> Text {
 }
 
 fn card_text(card: Card) -> Text {
-  mark = if card.kept == true { " (kept)" } else { "" }
+  mark = if card.changed == true {
+    " (kept, changed)"
+  } else if card.kept == true {
+    " (kept)"
+  } else {
+    ""
+  }
+
   heading = "Duty {card.number}: {hours_text(card.paid_minutes, card.driving_minutes)}{mark}\n"
   heading + indented_table(card.steps.map(step_row))
 }

@@ -25,10 +25,11 @@ pub spec fn times_driven(steps: [Step], tram: Str, time: Int) -> Int {
   steps.count(step => step.tram == tram and step.start.minutes <= time < step.end.minutes)
 }
 
-// The cards are numbered from 1, and nothing is marked as kept or dropped.
+// The cards are numbered from 1, and nothing is marked as kept, changed or dropped.
 pub spec fn is_planned_afresh(report: Report) -> Bool {
-  report.dropped is none
-    and every at, card in report.cards { card.number == at + 1 and card.kept is none }
+  report.dropped is none and every at, card in report.cards {
+    card.number == at + 1 and card.kept is none and card.changed is none
+  }
 }
 
 // If there's a mess room, nobody is sent to eat anywhere else.

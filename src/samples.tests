@@ -1,4 +1,5 @@
 // Small depots for the tests, written in a shorthand.
+import ./cards { Card }
 import ./clock { Time }
 import ./depot { Call, Depot, Terms, Tram, Walk, Working }
 import ./given { Drive, GivenCard }
@@ -70,6 +71,9 @@ pub fn duty_text(network: Network, pieces: [Piece]) -> Text {
 pub fn given_card(number: Int, drives: [Str]) -> GivenCard {
   GivenCard { number, drives: drives.map(written_drive) }
 }
+
+// Leaves out the steps, which don't decide whether a card is kept.
+pub fn drives_alone(card: Card) -> GivenCard { GivenCard { ..card.as_given(), steps: [] } }
 
 pub fn written_drive(text: Str) -> Drive {
   (tram, some(calls)) = text.cut(':') else panic("a drive begins with its tram")

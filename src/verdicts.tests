@@ -10,6 +10,7 @@ import ./depot { Depot, Tram }
 import ./given { Drive, DropReason, GivenCard }
 import ./keeping { plan_around }
 import ./network { Network }
+import ./samples { drives_alone }
 import ./swapping { Effort }
 
 fn changing_stop(depot: Depot, tram: Tram, time: Time) -> Text? {
@@ -68,7 +69,7 @@ fn overlap(one: Drive, other: Drive) -> Bool {
 }
 
 fn judge(depot: Depot, card: GivenCard, kept: [GivenCard]) -> DroppedDuty? {
-  GivenCard { number, drives } = copy card
+  GivenCard { number, drives, .. } = copy card
   if drives.first_where(drive => not is_in_timetable(depot, drive)) is some(drive) {
     return DroppedDuty { number, reason: :not_in_timetable, drive }
   }
@@ -134,7 +135,8 @@ fn compare(seed: Int, has_mess_room: Bool) -> List<Text> {
 
   expect report.dropped == dropped
   (old_cards, new_cards) = (report.cards[..kept.size], report.cards[kept.size..])
-  expect old_cards.map(card => card.as_given()) == kept and old_cards.all(card => card.kept == true)
+  expect old_cards.map(drives_alone) == kept and old_cards.all(card => card.kept == true)
+  expect report.cards.all(card => card.changed == false)
 
   highest = given.map(card => card.number).max() else 0
   for at, card in new_cards {
@@ -146,7 +148,7 @@ fn compare(seed: Int, has_mess_room: Bool) -> List<Text> {
 
   again =
     plan_around(Network(depot), report.cards.map(card => card.as_given()), Effort { rounds: 0 })
-  expect again.dropped == []
+  expect again.dropped == [] and again.cards.all(card => card.changed == false)
   kept.map(_ => Text("kept")) + dropped.map(duty => Text(duty.reason.name))
 }
 

@@ -93,14 +93,18 @@ def plan_cards(trams, rounds, keep=None, exit_code=0, **fields):
     return cards
 
 
+def as_kept(card):
+    return {**card, "kept": True, "changed": False}
+
+
 def check_keeping(trams, cards):
     """Gives a roster back as it is, and then after moving one tram by two minutes."""
-    assert plan_cards(trams, 200, cards) == [{**card, "kept": True} for card in cards]
+    assert plan_cards(trams, 200, cards) == [as_kept(card) for card in cards]
 
     moved = [[[(time + 2, stop) for time, stop in calls] for calls in trams[0]], *trams[1:]]
     untouched = [card for card in cards if all(step.get("tram") != "0" for step in card["steps"])]
     kept = [card for card in plan_cards(moved, 200, cards, exit_code=4) if card["kept"]]
-    assert kept == [{**card, "kept": True} for card in untouched]
+    assert kept == [as_kept(card) for card in untouched]
 
 
 # The peaks are over a span apart, so each tram needs two drivers at the very least.
@@ -117,7 +121,7 @@ cards = plan_cards(trams, 200, mess_room="Market")
 meals = [step for card in cards for step in card["steps"] if step["activity"] == "meal"]
 assert len(cards) <= 135, f"{len(cards)} duties with a mess room"
 assert {meal["from"] for meal in meals} == {"Market"}
-assert plan_cards(trams, 0, cards, mess_room="Market") == [{**card, "kept": True} for card in cards]
+assert plan_cards(trams, 0, cards, mess_room="Market") == [as_kept(card) for card in cards]
 
 
 def measures(days, relief, interval):

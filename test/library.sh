@@ -18,12 +18,15 @@ fn main() {
   report = duties.plan(depot)
   again = duties.plan_around(depot, report.cards.map(card => card.as_given()))
   kept = again.cards.count(card => card.kept == true)
-  Console.print("{report.paid_minutes()} minutes paid, {kept} kept")
+  slower = Depot { ..depot, terms: Terms { ..terms, sign_on: 5 } }
+  moved = duties.plan_around(slower, report.cards.map(card => card.as_given()))
+  changed = [again, moved].map(next => next.cards.count(card => card.changed == true))
+  Console.print("{report.paid_minutes()} minutes paid, {kept} kept, {changed[0]} and then {changed[1]} changed")
   _ = duties.plan(Depot { ..depot, mess_room: "Canteen" }) catch e { Console.print("{e}") }
 }
 END
 
 output=$(stet run)
-expected="180 minutes paid, 1 kept
+expected="180 minutes paid, 1 kept, 0 and then 1 changed
 the mess room is at Canteen, which isn't a relief stop"
 [ "$output" = "$expected" ] || { echo "expected $expected, but got: $output"; exit 1; }

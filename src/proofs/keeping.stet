@@ -244,7 +244,7 @@ proof fn new_cards_change_no_verdict(
   require report.cards == judged.kept + new_cards, report.dropped == judged.dropped
   require highest_number(given) == (cards.last()?.number else 0)
   require every at, card in new_cards {
-    card.kept == false and card.number == highest_number(given) + at + 1
+    card.kept == false and card.changed == false and card.number == highest_number(given) + at + 1
   }
 
   claim accounts_for_each_card(network.depot, given, report)
