@@ -140,6 +140,15 @@ test "a reader that goes away ends the tool with 141" with scenarios {
   })
 }
 
+test "the help says that the cards to keep are only read" with scenarios {
+  with_tool(() => {
+    help = run_command("--help")
+    expect help.exit_code == 0 and help.stderr.is_empty()
+    expect help.stdout.lines().filter(line => line.contains("--keep")).map(line => line.trim())
+      == ["--keep FILE  duties to keep, as --json prints them, or - for standard input"]
+  })
+}
+
 // The next tests are of --keep.
 const two_trams = `
   {"depot": "D", "relief_stops": ["A"],

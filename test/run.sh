@@ -39,6 +39,7 @@ expect_text err 'no such file or folder'
 if [ -w /dev/full ]; then
   expect_exit 3 sh -c '"$0" "$1" --rounds 0 > /dev/full' "$PROGRAM" "$demo"
   expect_text err 'the output is incomplete'
+  expect_exit 3 sh -c '"$0" --help > /dev/full' "$PROGRAM"
 fi
 
 expect_exit 0 "$PROGRAM" --help
