@@ -146,6 +146,9 @@ test "the help says that the cards to keep are only read" with scenarios {
     expect help.exit_code == 0 and help.stderr.is_empty()
     expect help.stdout.lines().filter(line => line.contains("--keep")).map(line => line.trim())
       == ["--keep FILE  duties to keep, as --json prints them, or - for standard input"]
+
+    // No option names a file to write.
+    expect not help.stdout.contains("output")
   })
 }
 

@@ -35,10 +35,13 @@ expect_text out '9 kept, 0 dropped, 0 new'
 expect_exit 2 "$PROGRAM" missing
 expect_text err 'no such file or folder'
 
-# Cards that were cut short mustn't look like a finished roster.
+# Output that was cut short mustn't look finished, or like a crash, whatever it was.
 if [ -w /dev/full ]; then
-  expect_exit 3 sh -c '"$0" "$1" --rounds 0 > /dev/full' "$PROGRAM" "$demo"
-  expect_text err 'the output is incomplete'
+  for options in '' --json '--keep roster.json' '--keep roster.json --json' --help -h; do
+    expect_exit 3 sh -c '"$0" "$1" --rounds 0 $2 > /dev/full' "$PROGRAM" "$demo" "$options"
+    expect_text err 'the output is incomplete'
+  done
+
   expect_exit 3 sh -c '"$0" --help > /dev/full' "$PROGRAM"
 fi
 
