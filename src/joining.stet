@@ -99,15 +99,51 @@ fn broken_up(network: Network, draft: [Piece]) -> List<Draft> {
     drafts_follow(result, network.legs) and are_broken_up(network, result)
   }
 
+  legs = legs_in(network, draft)
   var drafts = List<Draft>()
-  for piece in draft {
-    for leg in legs_of(network.legs, piece) { push_leg(network, edit drafts, leg) }
+  for at, leg in legs {
+    invariant every minute: TramMinute {
+      times_drafted(drafts, minute) == times_covered(legs[..at], minute)
+    }
+
+    invariant if all_follow(draft, network.legs) {
+      drafts_follow(drafts, network.legs) and are_broken_up(network, drafts)
+    }
+
+    push_leg(network, edit drafts, leg)
   }
 
   drafts
 }
 
+pub fn legs_in(network: Network, pieces: [Piece]) -> List<Piece> {
+  claim every minute: TramMinute {
+    times_covered(result, minute) == times_covered(pieces, minute)
+  }
+
+  claim if all_follow(pieces, network.legs) {
+    all_follow(result, network.legs) and every leg in result { network.legs.has(leg) }
+  }
+
+  var legs = List<Piece>()
+  for piece in pieces { legs.append(legs_of(network.legs, piece)) }
+
+  legs
+}
+
 fn push_leg(network: Network, edit drafts: List<Draft>, leg: Piece) {
+  claim every minute: TramMinute {
+    times_drafted(drafts, minute) == times_drafted(old drafts, minute) + Int(leg.covers(minute))
+  }
+
+  claim if drafts_follow(old drafts, network.legs) and leg.follows(network.legs) {
+    drafts_follow(drafts, network.legs)
+  }
+
+  claim if are_broken_up(network, old drafts) and network.legs.has(leg) {
+    are_broken_up(network, drafts)
+  }
+
   if drafts.last() is some(last) {
     longer = joined(last, [leg])
     if is_legal(network, longer) {
@@ -136,7 +172,16 @@ pub fn gather_illegal(network: Network, drafts: [Draft]) -> List<Draft> {
   claim is_regrouping(drafts, result, network.legs)
 
   var legal = List<Draft>(), left = List<Piece>()
-  for draft in drafts {
+  for at, draft in drafts {
+    invariant every minute: TramMinute {
+      times_drafted(legal, minute) + times_covered(left, minute)
+        == times_drafted(drafts[..at], minute)
+    }
+
+    invariant if drafts_follow(drafts, network.legs) {
+      drafts_follow(legal, network.legs) and all_follow(left, network.legs)
+    }
+
     if is_legal(network, draft) { legal.push(draft) } else { left.extend(draft) }
   }
 

@@ -1,6 +1,7 @@
 // Keeping the duties that drivers already have, and planning the rest of the day around them.
 import ./cards { Card, DroppedDuty, Report, UncoveredWork, card_of, report_of, show_driving_of }
 import ./given { GivenCard, GivenProblem, are_sound, checked_in_order }
+import ./joining { legs_in }
 import ./judging { broken_rule, drives_of, piece_of }
 import ./keep_promises {
   accounts_for_each_card, are_true_drops, comes_back_as, fits_timetable, has_changed,
@@ -9,7 +10,7 @@ import ./keep_promises {
 import ./legal { has_time_to_walk, keeps_rules }
 import ./network { Network }
 import ./pay { paid_minutes }
-import ./pieces { Piece, TramMinute, all_follow, legs_of, times_covered }
+import ./pieces { Piece, TramMinute, all_follow, times_covered }
 import ./promises {
   drives_on, has_true_entries, is_true_card, lists_each_minute_once, times_driven, times_shown,
 }
@@ -159,15 +160,4 @@ fn Judged.keep(edit self, network: Network, given: GivenCard, pieces: [Piece]) {
   changed = given.differs_from(fresh.steps)
   @kept.push(Card { ..fresh, kept: true, changed })
   proof one_more_driver(network, before, self, pieces, legs, @kept[before.kept.size])
-}
-
-fn legs_in(network: Network, pieces: [Piece]) -> List<Piece> {
-  proved require all_follow(pieces, network.legs)
-
-  claim are_legs_of(network, result, pieces)
-
-  var legs = List<Piece>()
-  for piece in pieces { legs.append(legs_of(network.legs, piece)) }
-
-  legs
 }
