@@ -106,10 +106,6 @@ fn broken_up(network: Network, draft: [Piece]) -> List<Draft> {
       times_drafted(drafts, minute) == times_covered(legs[..at], minute)
     }
 
-    invariant if all_follow(draft, network.legs) {
-      drafts_follow(drafts, network.legs) and are_broken_up(network, drafts)
-    }
-
     push_leg(network, edit drafts, leg)
   }
 

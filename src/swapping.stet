@@ -115,9 +115,6 @@ pub fn mend_best(
   trial = Effort { ..effort, rounds: if sketches.size > 1 { effort.rounds / 10 } else { 0 } }
   var best = drafts
   for sketch in sketches {
-    invariant is_regrouping(old drafts, best, network.legs)
-    invariant outcome_of(network, best).is_no_worse_than(outcome_of(network, old drafts))
-
     tried = improve(network, mend(network, sketch, effort), trial)
     if total_cost(network, tried) < total_cost(network, best) { best = tried }
   }

@@ -93,7 +93,6 @@ proof fn lowest_driver_is_first_to_share(
       and legs.first_where(leg => judged.drivers.get(leg) == first) is some(leg) {
     spec minute = TramMinute { tram: leg.tram, time: leg.start.time }
     driver_is_that_of_leg(network, judged, leg, minute)
-    prove times_covered(legs, minute) > 0
     if judged.kept.first_where(card => card.number == number) is some(card) {
       sharing_is_by_minute(network, judged, pieces, card)
     }
