@@ -33,8 +33,6 @@ data Spell { since: Int, end: Point }
 // If that's over `max_without_meal`, the result may be greater still. Legs are in order of
 // starting.
 fn shortest_spell(network: Network, legs: [Piece], from: Stop?, to: Stop?) -> Int {
-  require legs.size > 0
-
   claim every leg in legs {
     result <= walk(network, from, leg.start.stop) + leg.minutes() + walk(network, leg.end.stop, to)
   }

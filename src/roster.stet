@@ -77,11 +77,9 @@ pub fn plan(network: Network, effort: Effort = Effort {}) -> Roster {
   }
 
   first = begin_plan(network)
+  mended = mend_best(network, first.drafts, first.sketches, effort)
   var roster = first.roster
-  roster.add(
-    network,
-    improve(network, mend_best(network, first.drafts, first.sketches, effort), effort),
-  )
+  roster.add(network, improve(network, mended, effort))
   roster.sort(network)
   roster
 }
@@ -109,7 +107,7 @@ fn begin_plan(network: Network) -> Start {
   claim drafts_follow(result.drafts, network.legs) and are_broken_up(network, result.drafts)
   claim every sketch in result.sketches { is_regrouping(result.drafts, sketch, network.legs) }
 
-  has_hope = may_allow_a_duty(network)
+  may_have_duties = may_allow_a_duty(network)
   var roster = Roster { duties: [], uncovered: [] }, workable = List<Piece>()
   for at, leg in network.legs {
     // Each leg so far is either uncovered or workable.
@@ -120,7 +118,7 @@ fn begin_plan(network: Network) -> Start {
 
     if why_impossible(network, leg) is some(reason) {
       roster.uncovered.push(Uncovered { piece: leg, reason })
-    } else if has_hope {
+    } else if may_have_duties {
       workable.push(leg)
     } else {
       roster.uncovered.push(Uncovered { piece: leg, reason: :no_duty_found })
@@ -129,10 +127,8 @@ fn begin_plan(network: Network) -> Start {
 
   var sketches = Awkwardness.all.map(measure => join(network, cut(network, workable, measure)))
   sketches.dedup()
-  drafts = sketches
-      .map(sketch => break_up_illegal(network, sketch))
-      .min_by(drafts => total_cost(network, drafts))
-    else panic("there's a way to cut")
+  broken = sketches.map(sketch => break_up_illegal(network, sketch))
+  drafts = broken.min_by(rival => total_cost(network, rival)) else panic("there's a way to cut")
   Start { roster, sketches, drafts }
 }
 

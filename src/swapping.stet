@@ -88,7 +88,8 @@ const first_mending_temperature = 0.3
 const last_mending_temperature = 150.0
 const illegal_weight = 30.0
 
-// A round of mending has this many passes, which each try this many swaps for every trouble.
+// A round of mending has this many passes, which each try this many swaps for each draft that
+// was illegal at the start.
 const passes_per_round = 20
 const tries_per_pass = 15
 
@@ -130,7 +131,7 @@ fn mend(network: Network, sketch: [Draft], effort: Effort) -> List<Draft> {
   claim if drafts_follow(sketch, network.legs) { are_broken_up(network, result) }
 
   // Tight terms can leave hundreds of illegal drafts for each tram, which mustn't take any longer.
-  troubles = min(illegal_positions(network, sketch).size, network.tram_names.size)
+  needy = min(illegal_positions(network, sketch).size, network.tram_names.size)
   var search = Search(network, sketch, effort.seed)
   var best = break_up_illegal(network, sketch), best_cost = total_cost(network, best)
   for round in 0..effort.rounds {
@@ -138,7 +139,7 @@ fn mend(network: Network, sketch: [Draft], effort: Effort) -> List<Draft> {
 
     if best_cost.uncovered == 0 { break }
     temperature = temperature_in(round, effort, first_mending_temperature, last_mending_temperature)
-    search.run_mending_round(network, temperature, troubles)
+    search.run_mending_round(network, temperature, needy)
     candidate = break_up_illegal(network, search.drafts)
     cost = total_cost(network, candidate)
     if cost < best_cost { (best, best_cost) = (candidate, cost) }
@@ -264,12 +265,12 @@ fn Search.run_round(edit self, network: Network, temperature: F64) {
 
 // Only an illegal draft starts a swap here, so the rest are left alone unless they can help. A swap
 // may pass an overrun on to another draft, so each pass finds the illegal ones afresh.
-fn Search.run_mending_round(edit self, network: Network, temperature: F64, troubles: Size) {
+fn Search.run_mending_round(edit self, network: Network, temperature: F64, needy: Size) {
   claim is_regrouping(old @drafts, @drafts, network.legs)
 
   for _ in 0..passes_per_round {
     illegal = illegal_positions(network, @drafts)
-    for _ in 0..tries_per_pass * troubles {
+    for _ in 0..tries_per_pass * needy {
       one = @rng.choice(illegal) else return
       @try_swap(network, one, temperature, draft => mending_energy(network, draft))
     }

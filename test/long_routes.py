@@ -1,6 +1,7 @@
 #!/usr/bin/env python3
 """Measures the built program on one long route, where drivers could change every few minutes."""
 import collections
+import concurrent.futures
 import json
 import os
 import random
@@ -108,10 +109,11 @@ assert found.seconds <= 5 * near.seconds, (found, near)
 found = measure({**far_day, "mess_room": "D"})
 assert found.uncovered <= 238 * 60 and found.seconds <= 10 * near.seconds, (found, near)
 
+
 # A roster for the nearer stops can still be worked when the rest are listed too. So listing them
 # mustn't cost more than the search's luck, on any route: a twentieth of the work, or else a fifth
 # more duties for no more work.
-for seed in range(12):
+def check_drawn_route(seed):
     rng = random.Random(seed)
     ride, trams = rng.randint(2, 5), rng.randint(8, 20)
     stops, walk = rng.randint(122, 140) // ride, rng.randint(2 * ride, 3 * ride)
@@ -123,3 +125,7 @@ for seed in range(12):
         assert found.uncovered <= near.uncovered + trams * 6 * stops * ride / 20, (seed, found, near)
         if found.uncovered >= near.uncovered:
             assert found.duties <= 1.2 * near.duties, (seed, found, near)
+
+
+with concurrent.futures.ThreadPoolExecutor(3) as pool:
+    list(pool.map(check_drawn_route, range(12)))
