@@ -30,17 +30,17 @@ fn may_be_driven(network: Network, leg: Piece) -> Bool {
 data Spell { since: Int, end: Point }
 
 // The least time that it takes to walk from one stop, drive one leg or more, and walk to another.
-// If that's over `max_without_meal`, the result may be greater still. Legs are in order of
-// starting.
+// If that's over a limit, the result may be greater still. Legs are in order of starting.
 fn shortest_spell(network: Network, legs: [Piece], from: Stop?, to: Stop?) -> Int {
   claim every leg in legs {
     result <= walk(network, from, leg.start.stop) + leg.minutes() + walk(network, leg.end.stop, to)
   }
 
+  longest = min(network.terms.max_without_meal, network.terms.max_span)
   var shortest = Int.max_value(), spells = List<Spell>()
   for leg in legs {
     start = leg.start
-    spells.retain(spell => start.time - spell.since < min(shortest, network.terms.max_without_meal))
+    spells.retain(spell => start.time - spell.since < min(shortest, longest))
 
     var since = start.time - walk(network, from, start.stop)
     for spell in spells {
