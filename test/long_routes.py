@@ -35,7 +35,9 @@ def route(stops, trips, walk, trams=60, headway=3, ride=2):
         "relief_stops": names[1:],
         "walks": [{"from": "D", "to": names[n], "minutes": walk * n} for n in range(1, stops + 1)],
         "terms": TERMS,
-        "trams": [{"name": f"T{n}", "workings": [working(300 + headway * n)]} for n in range(trams)],
+        "trams": [
+            {"name": f"T{n}", "workings": [working(300 + headway * n)]} for n in range(trams)
+        ],
     }
 
 
@@ -119,10 +121,10 @@ def check_drawn_route(seed):
     stops, walk = rng.randint(122, 140) // ride, rng.randint(2 * ride, 3 * ride)
     day = route(stops, 3, walk, trams, headway=rng.randint(3, 20), ride=ride)
     day["mess_room"] = "D" if seed % 3 == 0 else None
-    found = measure(day)
+    found, running = measure(day), trams * 3 * 2 * stops * ride
     for count in stops // 6, stops // 3:
         near = measure(with_nearest(count, day))
-        assert found.uncovered <= near.uncovered + trams * 6 * stops * ride / 20, (seed, found, near)
+        assert found.uncovered <= near.uncovered + running / 20, (seed, found, near)
         if found.uncovered >= near.uncovered:
             assert found.duties <= 1.2 * near.duties, (seed, found, near)
 
