@@ -15,8 +15,11 @@ None.
 9. Every card that's given back is kept, with the same number and drives, or is listed once as
    dropped, with a true reason. Only the six reasons in README.md drop one.
 10. A kept duty obeys every rule that a new one does.
-11. A roster that's given back with its own depot is kept whole, whatever the rounds and seed.
+11. A roster that's given back with its own depot is kept whole, with no card marked as changed,
+    whatever the rounds and seed.
 12. If the depot names a mess room, every meal on every card is taken there.
+13. A kept card that was given back as it was printed is marked as changed exactly when its steps
+    differ.
 
 ## Other rules
 - Only a full meal break ends a spell of continuous driving. A shorter wait or a walk isn't driving,
@@ -48,6 +51,9 @@ None.
 - Changing trams at one stop takes no time.
 - Work before a tram's first relief stop, or after its last, is uncovered.
 - Uncovered work is listed one leg at a time.
+- Listing more relief stops should cost little or nothing in duties and uncovered work.
+- Terms that allow no duty aren't refused. All the work is listed as uncovered, within a few
+  seconds.
 - Names are compared exactly. A call at a name that isn't a relief stop is an ordinary stop.
 - A call's time is from 00:00 to 99:59, and a term or a walk is at most 5,999 minutes. A sign-on
   before the day's first midnight is shown with a minus, as in -00:05.
@@ -66,5 +72,7 @@ None.
   its place if it's still within the limits. Otherwise it's dropped for the limit that it breaks.
 - Every step needs its `activity`. What's ignored may be left out or be out of date, but if it's
   there, it has to have the form that `--json` prints.
+- Steps are compared in the order that they're listed, so a whole card with its steps shuffled is
+  kept, but changed. A `tram` on any step but a drive is ignored.
 - The file's own `dropped` list is ignored, so new duties may reuse a number that's only there.
 - The cards are refused if a new duty would need a number above 9,223,372,036,854,775,807.

@@ -1,5 +1,9 @@
 # Reviews
 
+The owner has answered every question below, so the figures are of the program as it was then. Far
+relief stops, the missed three-tram cover, unmarked cards and slow terms were mended. The rest stand
+as the rules in NOTES.md.
+
 ## 2027-01-08, at 8680a98
 **No bug found.** Some gaps could hurt a user, and are listed below for the owner.
 
