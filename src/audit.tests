@@ -1,62 +1,12 @@
 // Plans generated depots, and audits the cards against what the depot supplied. The audit goes
 // minute by minute and step by step, and calls none of the planner's rules.
-import random
 import ./cards { Activity, Card, Report, Step, UncoveredWork, report_of }
-import ./clock { Time }
-import ./depot { Call, Depot, Terms, Tram, Walk, Working }
+import ./depot { Call, Depot, Terms, Tram }
+import ./generated { some_depot }
 import ./network { Network }
 import ./roster { plan }
 import ./samples { depot_of }
 import ./swapping { Effort }
-
-const stop_names: List<Text> = ["Depot", "Depot", "North", "North", "South", "Beach"]
-
-// Times are on a coarse grid, give or take a minute, so that ties and near misses are common.
-fn some_minutes(edit rng: random.Rng, low: Int, high: Int) -> Int {
-  rng.between(low / 10, high / 10) * 10 + Int(rng.chance(0.2))
-}
-
-pub fn some_depot(seed: Int, max_trams: Int, max_calls: Int) -> Depot {
-  var rng = random.new(seed), walks = List<Walk>()
-  pairs = [("Depot", "North"), ("South", "Depot"), ("North", "South"), ("Depot", "South")]
-  for (from, to) in pairs[..rng.between(2, 4)] {
-    walks.push(Walk { from, to, minutes: some_minutes(edit rng, 0, 40) })
-  }
-
-  terms = Terms {
-    max_continuous_driving: some_minutes(edit rng, 60, 270),
-    min_meal: some_minutes(edit rng, 10, 50),
-    max_without_meal: some_minutes(edit rng, 90, 300),
-    max_span: some_minutes(edit rng, 120, 700),
-    sign_on: some_minutes(edit rng, 0, 20),
-    sign_off: some_minutes(edit rng, 0, 10),
-    min_paid: some_minutes(edit rng, 0, 300),
-  }
-
-  trams = List.filled_by(rng.between(1, max_trams), at => some_tram(edit rng, "T{at}", max_calls))
-  Depot { name: "Depot", relief_stops: ["North", "South"], walks, terms, trams }
-}
-
-pub fn with_some_mess_room(depot: Depot, seed: Int) -> Depot {
-  Depot { ..depot, mess_room: (depot.relief_stops + [depot.name])[seed.floor_mod(3)] }
-}
-
-fn some_tram(edit rng: random.Rng, name: Str, max_calls: Int) -> Tram {
-  var workings = List<Working>(), time = 0, stop = stop_names[rng.below(stop_names.size)]
-  for _ in 0..rng.between(0, 3) {
-    if rng.chance(0.7) { time += some_minutes(edit rng, 0, 150) }
-    var calls: List<Call> = [Call { time: Time { minutes: time }, stop }]
-    for _ in 1..rng.between(2, max_calls) {
-      time += some_minutes(edit rng, 0, 90)
-      stop = stop_names[rng.below(stop_names.size)]
-      calls.push(Call { time: Time { minutes: time }, stop })
-    }
-
-    workings.push(calls)
-  }
-
-  Tram { name, workings }
-}
 
 pub fn needs_driver(depot: Depot, tram: Tram, minute: Int) -> Bool {
   at = tram.workings.find_last_where(calls => calls[0].time.minutes <= minute) else return false
@@ -222,18 +172,17 @@ pub fn audit_report(depot: Depot, report: Report) {
 }
 
 test "every report passes the audit" (seed: Int, rounds: u8) {
-  audit(some_depot(seed, max_trams: 4, max_calls: 7), Effort { rounds: rounds % 3, seed })
+  audit(some_depot(seed), Effort { rounds: rounds % 3, seed })
 }
 
 test "every report with a mess room passes the audit" (seed: Int, rounds: u8) {
-  depot = with_some_mess_room(some_depot(seed, max_trams: 4, max_calls: 7), seed)
-  audit(depot, Effort { rounds: rounds % 3, seed })
+  audit(some_depot(seed, has_mess_room: true), Effort { rounds: rounds % 3, seed })
 }
 
 // Long walks make legs that can only be worked together, which the usual terms seldom do.
 test "the audit is passed when relief stops are far from the depot" {
   for seed in 0..300 {
-    var depot = some_depot(seed, max_trams: 3, max_calls: 7)
+    var depot = some_depot(seed, max_trams: 3)
     depot.terms.max_without_meal = 100
     for edit walk in depot.walks { walk.minutes += 20 }
     audit(depot, Effort { rounds: 1, seed })

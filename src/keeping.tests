@@ -1,7 +1,7 @@
 import json
 import random
-import ./audit { some_depot, with_some_mess_room }
 import ./depot { Depot }
+import ./generated { some_depot, some_mess_room }
 import ./given { GivenStep, read_cards }
 import ./printing { report_text }
 import ./samples { drives_alone, given_card, hourly, network_eating_at, network_of, written_drive }
@@ -71,7 +71,7 @@ test "a card with no time to reach the mess room is only dropped if it needs the
 }
 
 test "with no cards, the day is planned as usual" (seed: Int) {
-  network = Network(some_depot(seed, max_trams: 4, max_calls: 7))
+  network = Network(some_depot(seed))
   effort = Effort { rounds: 1, seed }
   usual = report_of(network, plan(network, effort))
   expect plan_around(network, [], effort) == Report {
@@ -82,8 +82,7 @@ test "with no cards, the day is planned as usual" (seed: Int) {
 }
 
 test "a roster that's given back is kept whole" (seed: Int, rounds: u8, other_seed: Int) {
-  depot = some_depot(seed, max_trams: 4, max_calls: 7)
-  network = Network(if each(false, true) { with_some_mess_room(depot, seed) } else { depot })
+  network = Network(some_depot(seed, has_mess_room: each(false, true)))
   first = report_of(network, plan(network, Effort { rounds: seed.floor_mod(3), seed }))
   effort = Effort { rounds: rounds % 3, seed: other_seed }
   again = plan_around(network, first.cards.map(card => card.as_given()), effort)
@@ -100,7 +99,7 @@ fn with_some_change(take depot: Depot, seed: Int) -> Depot {
     1 => depot.terms.sign_on = rng.below(20)
     2 => depot.terms.sign_off = rng.below(20)
     3 => depot.terms.min_meal = rng.between(1, 60)
-    4 => depot = with_some_mess_room(depot, rng.below(3))
+    4 => depot.mess_room = some_mess_room(rng.below(3))
     else => depot.terms.min_paid = rng.below(300)
   }
 
@@ -110,7 +109,7 @@ fn with_some_change(take depot: Depot, seed: Int) -> Depot {
 test "a printed card that's kept is marked as changed exactly when its steps differ" {
   var marked = 0, unmarked = 0
   for seed in 0..300 {
-    depot = some_depot(seed, max_trams: 4, max_calls: 7)
+    depot = some_depot(seed)
     first = report_of(Network(depot), plan(Network(depot), Effort { rounds: 0 }))
     given = first.cards.map(card => card.as_given())
     expect read_cards(json.encode(first)) == given

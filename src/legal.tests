@@ -1,5 +1,5 @@
 import random
-import ./audit { some_depot, with_some_mess_room }
+import ./generated { some_depot }
 import ./samples { network_of }
 
 // The terms are 4h00 of driving and 5h00 of work without a meal of 40 minutes, in a span of 10h00.
@@ -67,8 +67,7 @@ test "an overrun adds up the minutes by which each rule is missed" {
 }
 
 test "pieces between relief stops have no overrun exactly when they're legal" (seed: Int) {
-  depot = some_depot(seed, max_trams: 4, max_calls: 7)
-  network = Network(if each(false, true) { with_some_mess_room(depot, seed) } else { depot })
+  network = Network(some_depot(seed, has_mess_room: each(false, true)))
   legs = network.legs.filter(leg => has_relief_ends(network, leg))
   var rng = random.new(seed)
   for count in 1..=min(legs.size, 5) {

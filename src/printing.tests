@@ -1,8 +1,8 @@
 // The proofs stop at the report, so these tests read its text and its JSON back.
 import json
-import ./audit { some_depot }
 import ./cards { Activity, report_of }
 import ./clock { Time }
+import ./generated { some_depot }
 import ./given { DropReason }
 import ./network { Network }
 import ./roster { Reason, plan }
@@ -10,7 +10,7 @@ import ./samples { written_drive }
 import ./swapping { Effort }
 
 fn some_report(seed: Int) -> Report {
-  network = Network(some_depot(seed, max_trams: 4, max_calls: 7))
+  network = Network(some_depot(seed))
   report_of(network, plan(network, Effort { rounds: 1 }))
 }
 

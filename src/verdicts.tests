@@ -1,12 +1,11 @@
 // Gives generated cards back to generated depots, and compares each verdict with a slow judge's.
 // That one works from the depot's own calls, and uses none of the planner's rules.
 import random
-import ./audit {
-  audit_report, is_relief, needs_driver, some_depot, walking_minutes, with_some_mess_room,
-}
+import ./audit { audit_report, is_relief, needs_driver, walking_minutes }
 import ./cards { DroppedDuty }
 import ./clock { Time }
 import ./depot { Depot, Tram }
+import ./generated { some_depot }
 import ./given { Drive, DropReason, GivenCard }
 import ./keeping { plan_around }
 import ./network { Network }
@@ -117,8 +116,7 @@ fn some_cards(edit rng: random.Rng, depot: Depot) -> List<GivenCard> {
 
 // Returns the verdicts' names.
 fn compare(seed: Int, has_mess_room: Bool) -> List<Text> {
-  var depot = some_depot(seed, max_trams: 4, max_calls: 7)
-  if has_mess_room { depot = with_some_mess_room(depot, seed) }
+  depot = some_depot(seed, has_mess_room: has_mess_room)
   var rng = random.new(~seed)
   given = some_cards(edit rng, depot)
   report = plan_around(Network(depot), given, Effort { rounds: rng.below(3), seed })
