@@ -1,9 +1,9 @@
 #!/usr/bin/env python3
 """Measures the built program's rosters, for a real depot's worth of trams and a whole city's."""
 import json
-import os
 import random
-import subprocess
+
+from harness import DEPOT, depot_of, minutes_in, run
 
 WALKS = {"Gate": 3, "Junction": 12, "Market": 20}
 TERMS = {
@@ -20,12 +20,12 @@ TERMS = {
 def working(rng, start, end):
     """Runs out at `start`, shuttles between two termini, and runs in at about `end`."""
     relief = rng.choice(list(WALKS))
-    calls = [(start, "Depot"), (start + 5, relief)]
+    calls = [(start, DEPOT), (start + 5, relief)]
     while calls[-1][0] < end - 60:
         for terminus, minutes in ("City", 35), ("Suburb", 18):
             calls.append((calls[-1][0] + minutes + rng.randrange(4), terminus))
             calls.append((calls[-1][0] + minutes + rng.randrange(3, 9), relief))
-    return calls + [(calls[-1][0] + 5, "Depot")]
+    return calls + [(calls[-1][0] + 5, DEPOT)]
 
 
 def fleet(size):
@@ -42,46 +42,23 @@ def fleet(size):
     ]
 
 
-def depot_json(trams, fields):
-    def call(time, stop):
-        return {"time": "%02d:%02d" % divmod(time, 60), "stop": stop}
-
-    return json.dumps({
-        "depot": "Depot",
-        "relief_stops": list(WALKS),
-        "walks": [{"from": "Depot", "to": to, "minutes": minutes} for to, minutes in WALKS.items()],
-        "terms": TERMS,
-        "trams": [
-            {"name": str(number), "workings": [[call(*each) for each in calls] for calls in tram]}
-            for number, tram in enumerate(trams)
-        ],
-        **fields,
-    })
-
-
-def minutes_of(time):
-    hours, minutes = time.split(":")
-    return int(hours) * 60 + int(minutes)
-
-
-def plan_cards(trams, rounds, keep=None, exit_code=0, **fields):
+def plan_cards(trams, rounds, keep=None, exit_code=0, mess_room=None):
     """Also checks that every minute of running is driven exactly once."""
-    command = [os.environ["PROGRAM"], "-", "--json", "--rounds", str(rounds)]
+    options = ["--json", "--rounds", str(rounds)]
     if keep is not None:
         with open("keep.json", "w") as file:
             json.dump({"cards": keep}, file)
-        command += ["--keep", "keep.json"]
+        options += ["--keep", "keep.json"]
 
-    depot = depot_json(trams, fields)
-    run = subprocess.run(command, input=depot, text=True, stdout=subprocess.PIPE)
-    assert run.returncode == exit_code
-    cards = json.loads(run.stdout)["cards"]
+    output = run(depot_of(WALKS, TERMS, trams, mess_room), *options)
+    assert output.returncode == exit_code
+    cards = json.loads(output.stdout)["cards"]
     driven = sorted(
         (int(step["tram"]), minute)
         for card in cards
         for step in card["steps"]
         if step["activity"] == "drive"
-        for minute in range(minutes_of(step["start"]), minutes_of(step["end"]))
+        for minute in minutes_in(step)
     )
     running = [
         (number, minute)
@@ -97,6 +74,30 @@ def as_kept(card):
     return {**card, "kept": True, "changed": False}
 
 
+def measures(days, relief, interval):
+    """Plans trams that are all at one relief stop whenever the time is a multiple of `interval`."""
+    trams = []
+    for start, end in days:
+        passes = [(time, relief) for time in range(start + 1, end) if time % interval == 0]
+        trams.append([[(start, DEPOT), *passes, (end, DEPOT)]])
+
+    cards = plan_cards(trams, 100)
+    return {
+        "duties": len(cards),
+        "paid minutes": sum(card["paid_minutes"] for card in cards),
+        "pieces": sum(step["activity"] == "drive" for card in cards for step in card["steps"]),
+    }
+
+
+def check_fleet(size, rounds, most_duties):
+    """The peaks are over a span apart, so each tram needs two drivers at the very least."""
+    trams = fleet(size)
+    cards = plan_cards(trams, rounds)
+    joined, swapped = len(plan_cards(trams, 0)), len(cards)
+    assert swapped <= most_duties < joined, f"{size} trams: {joined} duties, then {swapped}"
+    check_keeping(trams, cards)
+
+
 def check_keeping(trams, cards):
     """Gives a roster back as it is, and then after moving one tram by two minutes."""
     assert plan_cards(trams, 200, cards) == [as_kept(card) for card in cards]
@@ -107,41 +108,20 @@ def check_keeping(trams, cards):
     assert kept == [as_kept(card) for card in untouched]
 
 
-# The peaks are over a span apart, so each tram needs two drivers at the very least.
-for size, rounds, most_duties in (60, 200, 132), (500, 50, 1125):
-    trams = fleet(size)
-    cards = plan_cards(trams, rounds)
-    joined, swapped = len(plan_cards(trams, 0)), len(cards)
-    assert swapped <= most_duties < joined, f"{size} trams: {joined} duties, then {swapped}"
-    check_keeping(trams, cards)
-
-# A mess room at the farthest stop costs a few more duties, but every tram is still driven.
-trams = fleet(60)
-cards = plan_cards(trams, 200, mess_room="Market")
-meals = [step for card in cards for step in card["steps"] if step["activity"] == "meal"]
-assert len(cards) <= 135, f"{len(cards)} duties with a mess room"
-assert {meal["from"] for meal in meals} == {"Market"}
-assert plan_cards(trams, 0, cards, mess_room="Market") == [as_kept(card) for card in cards]
+def check_mess_room():
+    """A mess room at the farthest stop costs a few more duties, but every tram is still driven."""
+    trams = fleet(60)
+    cards = plan_cards(trams, 200, mess_room="Market")
+    meals = [step for card in cards for step in card["steps"] if step["activity"] == "meal"]
+    assert len(cards) <= 135, f"{len(cards)} duties with a mess room"
+    assert {meal["from"] for meal in meals} == {"Market"}
+    assert plan_cards(trams, 0, cards, mess_room="Market") == [as_kept(card) for card in cards]
 
 
-def measures(days, relief, interval):
-    """Plans trams that are all at one relief stop whenever the time is a multiple of `interval`."""
-    trams = []
-    for start, end in days:
-        passes = [(time, relief) for time in range(start + 1, end) if time % interval == 0]
-        trams.append([[(start, "Depot"), *passes, (end, "Depot")]])
-
-    cards = plan_cards(trams, 100)
-    return {
-        "duties": len(cards),
-        "paid minutes": sum(card["paid_minutes"] for card in cards),
-        "pieces": sum(step["activity"] == "drive" for card in cards for step in card["steps"]),
-    }
-
-
-# A roster that changes drivers on the hour can still be worked when there are more chances to
-# change. So those mustn't make it worse, beyond the fifth that's allowed for the search's luck.
-for seed, relief in enumerate(WALKS):
+def check_more_chances_to_change(seed, relief):
+    """A roster that changes drivers on the hour can still be worked when there are more chances to
+    change. So those mustn't make it worse, beyond the fifth that's allowed for the search's luck.
+    """
     rng = random.Random(seed)
     days = [(rng.randrange(300, 420), rng.randrange(1140, 1440)) for _ in range(20)]
     hourly = measures(days, relief, 60)
@@ -150,3 +130,14 @@ for seed, relief in enumerate(WALKS):
         assert all(
             found[name] <= 1.2 * hourly[name] for name in hourly
         ), f"{relief} every {interval} minutes: {found}, but every hour: {hourly}"
+
+
+def main():
+    check_fleet(60, rounds=200, most_duties=132)
+    check_fleet(500, rounds=50, most_duties=1125)
+    check_mess_room()
+    for seed, relief in enumerate(WALKS):
+        check_more_chances_to_change(seed, relief)
+
+
+main()
