@@ -27,11 +27,12 @@ pub fn depot_of(trams: [Str], terms: Terms = usual_terms) -> Depot {
       Walk { from: "Depot", to: "South", minutes: 20 },
     ],
     terms,
-    trams: List.filled_by(trams.size, at => Tram {
-      name: "{at}",
-      workings: trams[at].split(';').map(working => Working(working.split(',').map(call_of))),
-    }),
+    trams: List.filled_by(trams.size, at => tram_of("{at}", trams[at])),
   }
+}
+
+pub fn tram_of(name: Str, workings: Str) -> Tram {
+  Tram { name, workings: workings.split(';').map(calls => Working(calls.split(',').map(call_of))) }
 }
 
 fn call_of(text: Str) -> Call {
