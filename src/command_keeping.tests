@@ -1,7 +1,7 @@
 // Giving cards back to the command, with --keep.
 import json
 import server/scenarios { CommandResult, run_command, write_file }
-import ./cards { Card, DroppedDuty, Report }
+import ./cards { Activity, Card, DroppedDuty, Report }
 import ./clock { Time }
 import ./command {
   card_json, cards_json, compact_json, day_of, long_span, outline, refusal, report_in, run_day,
@@ -208,5 +208,69 @@ test "a kept card is marked if a longer walk moves its signing" with scenarios {
 
     unmarked = output.stdout.replace(", changed", "")
     expect run_keeping(farther, each(printed, drives_alone)).stdout == unmarked
+  })
+}
+
+fn one_duty_day(terms: Terms = long_span) -> Depot { day_of(["06:00 D, 09:00 A"], terms) }
+
+test "a kept card isn't marked if only its pay differs" with scenarios {
+  with_tool(() => {
+    roster = run_day(one_duty_day(), "--json")
+    expect report_in(roster).paid_minutes() == 205
+
+    output = run_keeping(one_duty_day(Terms { ..long_span, min_paid: 240 }), roster.stdout)
+    expect output.exit_code == 0
+    expect outline(output, [])[0] == "Duty 1: 4h00 paid, 3h00 driving (kept)"
+  })
+}
+
+test "a tram on a walk is ignored, but the order of the steps isn't" with scenarios {
+  with_tool(() => {
+    var roster = report_in(run_day(one_duty_day(), "--json"))
+    expect roster.cards[0].steps[2].activity is :walk
+    roster.cards[0].steps[2].tram = "T9"
+    kept = run_keeping(one_duty_day(), json.encode(roster))
+    expect outline(kept, [])[0] == "Duty 1: 3h25 paid, 3h00 driving (kept)"
+
+    roster.cards[0].steps[2].tram = none
+    roster.cards[0].steps.reverse()
+    expect outline(run_keeping(one_duty_day(), json.encode(roster)), Activity.all)[..5] == [
+      "Duty 1: 3h25 paid, 3h00 driving (kept, changed)",
+      "05:50-06:00 sign on D",
+      "06:00-09:00 drive T1 D to A",
+      "09:00-09:10 walk A to D",
+      "09:10-09:15 sign off D",
+    ]
+  })
+}
+
+test "a depot with no trams has no duties, and drops any card" with scenarios {
+  totals = "0 duties: 0h00 paid, 0h00 driving, 0h00 uncovered"
+  with_tool(() => {
+    expect run_day(day_of([])) == CommandResult { exit_code: 0, stdout: "{totals}\n" }
+
+    output = run_keeping(day_of([]), run_day(one_duty_day(), "--json").stdout)
+    expect output.exit_code == 4
+    expect outline(output, []) == [
+      "Dropped duties",
+      "Duty 1 its drive T1 06:00-09:00 from D to A isn't in the timetable",
+      totals,
+      "0 kept, 1 dropped, 0 new",
+    ]
+  })
+}
+
+test "when the terms allow no duty, each leg and each card has its own reason" with scenarios {
+  day = day_of(["06:00 D, 06:05 A, 09:00 A, 09:30 X"], Terms { ..usual_terms, max_span: 12 })
+  with_tool(() => {
+    afresh = run_day(day, "--json")
+    report = report_in(afresh)
+    expect afresh.exit_code == 1 and report.uncovered_minutes() == 210
+    expect report.uncovered.map(work => work.reason) == [:no_duty_found, :too_long, :no_relief_stop]
+
+    output = run_keeping(day, cards_json([card_json(1, ["T1: 06:00 D, 06:05 A"])]), "--json")
+    expect output.exit_code == 1
+    expect report_in(output)
+      == Report { ..report, dropped: [DroppedDuty { number: 1, reason: :over_span }] }
   })
 }

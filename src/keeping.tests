@@ -149,3 +149,17 @@ test "a card is changed if any step is missing, extra, out of place or lacks a d
   card.steps.retain(step => step.activity is :drive)
   expect around(trams, [card]).cards[0].changed == false
 }
+
+test "a card's drives decide what's kept, and its steps only whether it has changed" {
+  trams = ["06:00 Depot, 09:00 North, 12:00 Depot"]
+  [first, second] = around(trams, []).cards else panic("the tram takes two drivers")
+  report = around(trams, [GivenCard { ..first.as_given(), drives: second.as_given().drives }])
+  expect report.dropped == []
+  expect report.cards.map(drives_alone) == [
+    given_card(1, ["0: 09:00 North, 12:00 Depot"]),
+    given_card(2, ["0: 06:00 Depot, 09:00 North"]),
+  ]
+
+  expect report.cards[0].kept == true and report.cards[0].changed == true
+  expect report.cards[1].kept == false
+}

@@ -97,6 +97,13 @@ test "--rounds and --seed reach the planner" with scenarios {
   })
 }
 
+test "a negative number of rounds is refused" with scenarios {
+  with_tool(() => {
+    expect run_day(day_of([]), "--rounds -1")
+      == refusal("--rounds must be at least 0, and not too large (see --help)")
+  })
+}
+
 test "the help says that the cards to keep are only read" with scenarios {
   with_tool(() => {
     help = run_command("--help")
