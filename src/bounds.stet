@@ -26,8 +26,8 @@ fn may_be_driven(network: Network, leg: Piece) -> Bool {
   has_relief_ends(network, leg) and leg.minutes() <= network.terms.max_continuous_driving
 }
 
-// A spell of work that has reached the end of a leg, and the latest that it could have begun.
-data Spell { since: Int, end: Point }
+// The end of a leg that a driver could have worked, and the latest that their spell could begin.
+data Arrival { since: Int, point: Point }
 
 // The least time that it takes to walk from one stop, drive one leg or more, and walk to another.
 // If that's over a limit, the result may be greater still. Legs are in order of starting.
@@ -37,20 +37,20 @@ fn shortest_spell(network: Network, legs: [Piece], from: Stop?, to: Stop?) -> In
   }
 
   longest = min(network.terms.max_without_meal, network.terms.max_span)
-  var shortest = Int.max_value(), spells = List<Spell>()
+  var shortest = Int.max_value(), arrivals = List<Arrival>()
   for leg in legs {
     start = leg.start
-    spells.retain(spell => start.time - spell.since < min(shortest, longest))
+    arrivals.retain(arrival => start.time - arrival.since < min(shortest, longest))
 
     var since = start.time - walk(network, from, start.stop)
-    for spell in spells {
-      if spell.end.time + network.stops.walk(spell.end.stop, start.stop) <= start.time {
-        since = max(since, spell.since)
+    for arrival in arrivals {
+      if arrival.point.time + network.stops.walk(arrival.point.stop, start.stop) <= start.time {
+        since = max(since, arrival.since)
       }
     }
 
     shortest = min(shortest, leg.end.time + walk(network, leg.end.stop, to) - since)
-    spells.push(Spell { since, end: leg.end })
+    arrivals.push(Arrival { since, point: leg.end })
   }
 
   shortest

@@ -6,7 +6,7 @@ import ./given { Drive, DropReason, GivenCard, GivenStep }
 import ./judging { as_drive, drives_of }
 import ./legal {
   Break, break_between, break_stop, has_meal_after, has_meal_between, keeps_rules, sign_on_time,
-  spell_end, spell_start,
+  work_end, work_start,
 }
 import ./network { Network, is_call_of }
 import ./pay { minutes_worked }

@@ -29,7 +29,8 @@ pub data Terms {
   min_paid: Minutes = 0,
 }
 
-// Each working lists the tram's calls in order. It may be one trip, or a whole spell on the road.
+// Each working lists the tram's calls in order. It may be one trip or a whole run, which is the
+// tram's time on the road between two stays in the depot.
 pub data Tram { name: Text, workings: List<Working> }
 pub type Working = List<Call> where it.size >= 2, "must have at least two calls"
 pub data Call { time: Time, stop: Text }

@@ -24,11 +24,9 @@ pub spec fn is_regrouping(before: [Draft], after: [Draft], legs: [Piece]) -> Boo
 
 // Says whether each draft is either a legal duty or a single leg.
 pub spec fn are_broken_up(network: Network, drafts: [Draft]) -> Bool {
-  every draft in drafts { keeps_rules(network, draft) or is_one_leg(network, draft) }
-}
-
-spec fn is_one_leg(network: Network, draft: [Piece]) -> Bool {
-  draft.size == 1 and network.legs.has(draft[0])
+  every draft in drafts {
+    keeps_rules(network, draft) or (draft.size == 1 and network.legs.has(draft[0]))
+  }
 }
 
 // Goes through the day, and gives each piece to a driver who can take it, or else to a new one.

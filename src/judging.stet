@@ -7,8 +7,8 @@ import ./keep_promises {
 }
 import ./legal {
   break_between, changes_at_relief_stops, has_meal_after, has_meal_between, has_time_to_walk,
-  has_meal_in_time, has_relief_ends, keeps_rules, rest_after, sign_off_time, sign_on_time,
-  spell_end, spell_start,
+  has_meal_in_time, has_relief_ends, keeps_rules, rest_after, sign_off_time, sign_on_time, work_end,
+  work_start,
 }
 import ./network { Network }
 import ./pieces { Piece, TramMinute, are_filling, driving_minutes, stretch_between, times_covered }

@@ -11,7 +11,7 @@ fn found(drive: Str) -> Text? {
   piece_text(network, try piece_of(network, written_drive(drive)))
 }
 
-test "a drive may be any run of legs between two relief stops" {
+test "a drive may be any stretch of legs between two relief stops" {
   drive = each(
     "0: 05:00 Depot, 06:00 North",
     "0: 06:00 North, 08:00 Depot",

@@ -8,7 +8,7 @@ pub spec fn keeps_rules(network: Network, pieces: [Piece]) -> Bool {
   pieces.size > 0
     and changes_at_relief_stops(network, pieces)
     and has_time_to_walk(network, pieces)
-    and spell_end(network, pieces, pieces.size - 1) - spell_start(network, pieces, 0)
+    and work_end(network, pieces, pieces.size - 1) - work_start(network, pieces, 0)
       <= network.terms.max_span
     and every last in 0..pieces.size { has_meal_in_time(network, pieces, last) }
 }
@@ -61,7 +61,7 @@ pub spec fn break_stop(network: Network, pieces: [Piece], at: Int) -> Stop {
 pub spec fn rest_after(network: Network, pieces: [Piece], at: Int) -> Int {
   require 0 <= at < pieces.size - 1
 
-  spell_start(network, pieces, at + 1) - spell_end(network, pieces, at)
+  work_start(network, pieces, at + 1) - work_end(network, pieces, at)
 }
 
 // Says whether the pieces from `first` to `last` may be worked with no meal.
@@ -69,12 +69,12 @@ spec fn is_short_spell(network: Network, pieces: [Piece], first: Int, last: Int)
   require 0 <= first <= last < pieces.size
 
   driving = driving_minutes(pieces[first..last + 1])
-  working = spell_end(network, pieces, last) - spell_start(network, pieces, first)
+  working = work_end(network, pieces, last) - work_start(network, pieces, first)
   driving <= network.terms.max_continuous_driving and working <= network.terms.max_without_meal
 }
 
 // When work on a piece begins: with the walk from the break, or with signing on and walking out.
-pub spec fn spell_start(network: Network, pieces: [Piece], at: Int) -> Int {
+pub spec fn work_start(network: Network, pieces: [Piece], at: Int) -> Int {
   require 0 <= at < pieces.size
 
   start = pieces[at].start
@@ -86,7 +86,7 @@ pub spec fn spell_start(network: Network, pieces: [Piece], at: Int) -> Int {
 }
 
 // When work on a piece ends: after the walk to the break, or after walking back and signing off.
-pub spec fn spell_end(network: Network, pieces: [Piece], at: Int) -> Int {
+pub spec fn work_end(network: Network, pieces: [Piece], at: Int) -> Int {
   require 0 <= at < pieces.size
 
   end = pieces[at].end
@@ -112,7 +112,7 @@ pub fn is_legal(network: Network, pieces: [Piece]) -> Bool {
   var working_since = signs_on, driving = 0
   spec var spell = 0  // The first piece since the last meal.
   for at, piece in pieces {
-    invariant working_since == spell_start(network, pieces, spell)
+    invariant working_since == work_start(network, pieces, spell)
     invariant driving == driving_minutes(pieces[spell..at])
     invariant spell == 0 or has_meal_after(network, pieces, spell - 1)
     invariant every gap in spell..min(at, pieces.size - 1) {
@@ -121,7 +121,7 @@ pub fn is_legal(network: Network, pieces: [Piece]) -> Bool {
 
     invariant every gap in 0..min(at, pieces.size - 1) { rest_after(network, pieces, gap) >= 0 }
     invariant every later in spell..min(at + 1, pieces.size) {
-      working_since <= spell_start(network, pieces, later)
+      working_since <= work_start(network, pieces, later)
     }
 
     invariant every last in 0..at { has_meal_in_time(network, pieces, last) }

@@ -37,8 +37,7 @@ pub spec fn has_no_relief_at(stops: Stops, leg: Piece, time: Int) -> Bool {
     or (time == leg.end.time and not stops.is_relief(leg.end.stop))
 }
 
-// Each end of a leg is a relief stop, unless that's where the tram's spell on the road starts or
-// ends.
+// Each end of a leg is a relief stop, unless that's where the tram's run starts or ends.
 pub spec fn is_cut_at_relief_stops(depot: Depot, stops: Stops, leg: Piece) -> Bool {
   runs_before = needs_driver(depot, TramMinute { tram: leg.tram, time: leg.start.time - 1 })
   runs_after = needs_driver(depot, TramMinute { tram: leg.tram, time: leg.end.time })
@@ -139,8 +138,8 @@ pub fn Network.without(self, drivers: Map<Piece, Int>) -> Network {
   Network { ..self, legs: @legs.filter(leg => not drivers.has(leg)) }
 }
 
-// Joins a tram's workings into runs, which are the spells between its stays in the depot, and
-// divides each run into legs.
+// Joins a tram's workings into runs, which its stays in the depot separate, and divides each run
+// into legs.
 fn tram_legs(depot: Depot, stops: Stops, number: Size) -> List<Piece> {
   require number < depot.trams.size
   proved require stops.are_those_of(depot)
@@ -210,7 +209,7 @@ fn tram_legs(depot: Depot, stops: Stops, number: Size) -> List<Piece> {
       }
 
       if working[0].stop == depot.name and points[0].time > last.time {
-        legs.append(run_legs(stops, number, run))
+        legs.append(legs_of_run(stops, number, run))
         run.clear()
       }
     }
@@ -218,7 +217,7 @@ fn tram_legs(depot: Depot, stops: Stops, number: Size) -> List<Piece> {
     run.extend(points)
   }
 
-  legs.append(run_legs(stops, number, run))
+  legs.append(legs_of_run(stops, number, run))
 
   // Each relief call is either before the last run, or one of its points.
   prove tram.workings[..tram.workings.size] == tram.workings
@@ -294,7 +293,7 @@ spec fn miss_relief_at(stops: Stops, legs: [Piece], time: Int) -> Bool {
 
 // Divides a run at its relief stops. Of several in the same minute only the first is used, except
 // in the run's last minute, where it's the last.
-fn run_legs(stops: Stops, tram: Size, run: [Point]) -> List<Piece> {
+fn legs_of_run(stops: Stops, tram: Size, run: [Point]) -> List<Piece> {
   claim every minute: TramMinute {
     times_covered(result, minute) == Int(is_during(tram, run, minute))
   }

@@ -25,7 +25,7 @@ test "calls in the same minute make no empty legs" {
   expect legs_of("05:00 Depot, 05:00 Depot").is_empty()
 }
 
-test "a spell begins and ends at the outermost relief stop in its first and last minute" {
+test "a run begins and ends at the outermost relief stop in its first and last minute" {
   expect legs_of("05:00 Beach, 05:00 South, 05:00 North, 07:00 North, 07:00 South, 07:00 Beach")
     == ["0: 05:00 South, 07:00 South"]
   expect legs_of("05:00 Beach, 05:00 Beach; 05:00 Beach, 05:00 North, 07:00 Beach")

@@ -1,5 +1,5 @@
 // How much of a duty is paid.
-import ./legal { break_between, has_meal_between, keeps_rules, spell_end, spell_start }
+import ./legal { break_between, has_meal_between, keeps_rules, work_end, work_start }
 import ./network { Network }
 import ./pieces { Piece }
 
@@ -8,7 +8,7 @@ pub spec fn minutes_owed(network: Network, pieces: [Piece]) -> Int {
   require pieces.size > 0
 
   last = pieces.size - 1
-  on_duty = spell_end(network, pieces, last) - spell_start(network, pieces, 0)
+  on_duty = work_end(network, pieces, last) - work_start(network, pieces, 0)
   meal = if has_meal_between(network, pieces, 0, last) { network.terms.min_meal } else { 0 }
   max(on_duty - meal, network.terms.min_paid)
 }
@@ -27,7 +27,7 @@ pub fn paid_minutes(network: Network, pieces: [Piece]) -> Int {
       == if has_meal_between(network, pieces, 0, at) { network.terms.min_meal } else { 0 }
     invariant if legal.has_time_to_walk(network, pieces) {
       minutes_worked(network, pieces, at + 1) + unpaid
-        <= spell_end(network, pieces, at) - spell_start(network, pieces, 0)
+        <= work_end(network, pieces, at) - work_start(network, pieces, 0)
     }
 
     if break_between(network, pieces[at], pieces[at + 1]).is_meal {
@@ -47,6 +47,6 @@ pub spec fn minutes_worked(network: Network, pieces: [Piece], count: Int) -> Int
   if count == 0 { return 0 }
   last = count - 1
   minutes_worked(network, pieces, last)
-    + spell_end(network, pieces, last)
-    - spell_start(network, pieces, last)
+    + work_end(network, pieces, last)
+    - work_start(network, pieces, last)
 }

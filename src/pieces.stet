@@ -37,8 +37,8 @@ pub spec fn times_covered(pieces: [Piece], minute: TramMinute) -> Int {
 
 // Says whether the piece is made of whole legs, with no gap between them.
 pub spec fn Piece.follows(self, legs: [Piece]) -> Bool {
-  calls_at(legs, @tram, @start)
-    and calls_at(legs, @tram, @end)
+  is_at_a_leg_end(legs, @tram, @start)
+    and is_at_a_leg_end(legs, @tram, @end)
     and every time in @start.time..@end.time { is_running(legs, @tram, time) }
 }
 
@@ -46,7 +46,7 @@ spec fn is_running(legs: [Piece], tram: Size, time: Int) -> Bool {
   any leg in legs { leg.tram == tram and leg.start.time <= time < leg.end.time }
 }
 
-spec fn calls_at(legs: [Piece], tram: Size, point: Point) -> Bool {
+spec fn is_at_a_leg_end(legs: [Piece], tram: Size, point: Point) -> Bool {
   any leg in legs {
     leg.tram == tram and (leg.start == point or leg.end == point)
   }
@@ -140,7 +140,7 @@ proof fn uncut_piece_is_a_leg(legs: [Piece], piece: Piece) {
 // Finds the first point inside a piece, at or after a time, where it can be cut.
 fn next_cut(legs: [Piece], piece: Piece, time: Int) -> Point? {
   claim if result is some(point) {
-    piece.start.time < point.time < piece.end.time and calls_at(legs, piece.tram, point)
+    piece.start.time < point.time < piece.end.time and is_at_a_leg_end(legs, piece.tram, point)
   }
 
   claim if in_order(legs) and time > piece.start.time {

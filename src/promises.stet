@@ -49,8 +49,7 @@ pub spec fn has_true_entries(depot: Depot, report: Report) -> Bool {
 }
 
 // The work runs from one of its tram's calls to another, and passes no relief stop. An end that
-// isn't a relief stop is the start or the end of a spell on the road, in a minute when the tram
-// calls at none.
+// isn't a relief stop is the start or the end of a run, in a minute when the tram calls at none.
 pub spec fn is_one_leg(depot: Depot, work: UncoveredWork) -> Bool {
   (start, end) = (work.start.minutes, work.end.minutes)
   0 <= start < end and any number, tram in depot.trams {
@@ -177,6 +176,7 @@ pub spec fn has_meals_in_time(terms: Terms, steps: [Step]) -> Bool {
   every count in 0..=steps.size { since_meal(steps[..count]).is_within(terms) }
 }
 
+// A driver's work since signing on or the last meal, in minutes.
 pub spec data Spell { driving: Int, on_duty: Int }
 
 pub spec fn Spell.is_within(self, terms: Terms) -> Bool {

@@ -54,7 +54,7 @@ spec fn Driver.has_worked(self, network: Network, pieces: [Piece], count: Int) -
     and if count == 0 {
       @steps.size == 1
         and @stop == depot_stop
-        and @time == spell_start(network, pieces, 0) + network.terms.sign_on
+        and @time == work_start(network, pieces, 0) + network.terms.sign_on
     } else {
       @steps[@steps.size - 1].activity is :drive
         and @stop == pieces[count - 1].end.stop
@@ -145,8 +145,8 @@ proof fn break_keeps_rules(network: Network, pieces: [Piece], at: Int, rest: Bre
   require keeps_rules(network, pieces), 0 <= at < pieces.size - 1
   require rest.stop == break_stop(network, pieces, at),
     rest.is_meal == has_meal_after(network, pieces, at)
-  require rest.start == spell_end(network, pieces, at),
-    rest.end == spell_start(network, pieces, at + 1)
+  require rest.start == work_end(network, pieces, at),
+    rest.end == work_start(network, pieces, at + 1)
 
   claim is_right_break(
     network,
@@ -255,14 +255,14 @@ spec fn Tally.is_after(self, network: Network, pieces: [Piece], count: Int) -> B
 
   last = max(count - 1, 0)
   first = first_since_meal(network, pieces, last)
-  signed_on = spell_start(network, pieces, 0)
+  signed_on = work_start(network, pieces, 0)
   now = if count == 0 { signed_on + network.terms.sign_on } else { pieces[last].end.time }
   @on_duty == now - signed_on
-    and @at_work == minutes_worked(network, pieces, last) + now - spell_start(network, pieces, last)
+    and @at_work == minutes_worked(network, pieces, last) + now - work_start(network, pieces, last)
     and @driving == driving_minutes(pieces[..count])
     and @has_meal == has_meal_between(network, pieces, 0, last)
     and @spell.driving == driving_minutes(pieces[first..count])
-    and @spell.on_duty == now - spell_start(network, pieces, first)
+    and @spell.on_duty == now - work_start(network, pieces, first)
     and @has_meals_in_time
 }
 
@@ -270,7 +270,7 @@ spec fn Tally.is_of_duty(self, network: Network, pieces: [Piece]) -> Bool {
   require pieces.size > 0
 
   last = pieces.size - 1
-  @on_duty == spell_end(network, pieces, last) - spell_start(network, pieces, 0)
+  @on_duty == work_end(network, pieces, last) - work_start(network, pieces, 0)
     and @at_work == minutes_worked(network, pieces, pieces.size)
     and @driving == driving_minutes(pieces)
     and @has_meal == has_meal_between(network, pieces, 0, last)
@@ -293,6 +293,6 @@ proof fn spell_is_short(network: Network, pieces: [Piece], last: Int) {
   spec first = first_since_meal(network, pieces, last)
 
   claim driving_minutes(pieces[first..last + 1]) <= network.terms.max_continuous_driving
-  claim spell_end(network, pieces, last) - spell_start(network, pieces, first)
+  claim work_end(network, pieces, last) - work_start(network, pieces, first)
     <= network.terms.max_without_meal
 }

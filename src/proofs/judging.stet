@@ -6,12 +6,12 @@ part of judging
 spec fn keep_same_times(network: Network, pieces: [Piece], drives: [Drive]) -> Bool {
   drives.size == pieces.size
     and pieces.size > 0
-    and at_work_since(network.depot, drives, 0) == spell_start(network, pieces, 0)
+    and at_work_since(network.depot, drives, 0) == work_start(network, pieces, 0)
     and every at in 0..pieces.size {
       drives[at].start.minutes == pieces[at].start.time
         and drives[at].end.minutes == pieces[at].end.time
-        and free_after(network.depot, drives, at) == spell_end(network, pieces, at)
-        and (at == 0 or free_until(network.depot, drives, at) == spell_start(network, pieces, at))
+        and free_after(network.depot, drives, at) == work_end(network, pieces, at)
+        and (at == 0 or free_until(network.depot, drives, at) == work_start(network, pieces, at))
         and (at == 0
           or has_meal_before(network.depot, drives, at) == has_meal_after(network, pieces, at - 1))
     }
@@ -74,13 +74,13 @@ proof fn unbroken_rules_are_kept(network: Network, pieces: [Piece], drives: [Dri
         has_meal_between(network, pieces, first, last)
           or is_within_spell(network, pieces, drives, first, last)
       } by {
-        run_is_within_spell(network, pieces, drives, first, last)
+        pieces_are_within_spell(network, pieces, drives, first, last)
       }
     }
   }
 }
 
-// Says whether a run of pieces is no more work than all that's been done since the last meal.
+// Says whether the pieces from `first` to `last` are no more work than the spell so far.
 spec fn is_within_spell(
   network: Network,
   pieces: [Piece],
@@ -91,10 +91,10 @@ spec fn is_within_spell(
   require 0 <= first <= last < pieces.size, drives.size == pieces.size
 
   driving_minutes(pieces[first..last + 1]) <= driving_since_meal(network.depot, drives, last)
-    and at_work_since(network.depot, drives, last) <= spell_start(network, pieces, first)
+    and at_work_since(network.depot, drives, last) <= work_start(network, pieces, first)
 }
 
-proof fn run_is_within_spell(
+proof fn pieces_are_within_spell(
   network: Network,
   pieces: [Piece],
   drives: [Drive],
@@ -109,6 +109,6 @@ proof fn run_is_within_spell(
     or is_within_spell(network, pieces, drives, first, last)
 
   if last > 0 {
-    run_is_within_spell(network, pieces, drives, min(first, last - 1), last - 1)
+    pieces_are_within_spell(network, pieces, drives, min(first, last - 1), last - 1)
   }
 }
