@@ -1,7 +1,6 @@
 // Keeping the duties that drivers already have, and planning the rest of the day around them.
 import ./cards { Card, DroppedDuty, Report, UncoveredWork, card_of, report_of, show_driving_of }
 import ./given { GivenCard, GivenProblem, are_sound, checked_in_order }
-import ./joining { legs_in }
 import ./judging { broken_rule, drives_of, piece_of }
 import ./keep_promises {
   accounts_for_each_card, are_true_drops, comes_back_as, fits_timetable, has_changed,
@@ -10,7 +9,7 @@ import ./keep_promises {
 import ./legal { has_time_to_walk, keeps_rules }
 import ./network { Network }
 import ./pay { paid_minutes }
-import ./pieces { Piece, TramMinute, all_follow, times_covered }
+import ./pieces { Piece, TramMinute, all_follow, legs_in, times_covered }
 import ./promises {
   drives_on, has_true_entries, is_true_card, lists_each_minute_once, times_driven, times_shown,
 }
@@ -125,7 +124,7 @@ fn Judged.first_driver(self, network: Network, pieces: [Piece]) -> Int? {
   claim if result is some(number) { is_first_to_share(@kept, drives_of(network, pieces), number) }
   claim if result is none { @are_free(network, pieces) }
 
-  legs = legs_in(network, pieces)
+  legs = legs_in(network.legs, pieces)
   first = legs.filter_map(leg => @drivers.get(leg)).min()
   proof lowest_driver_is_first_to_share(network, self, pieces, legs, first)
   first
@@ -146,7 +145,7 @@ fn Judged.keep(edit self, network: Network, given: GivenCard, pieces: [Piece]) {
 
   spec before = self
   number = given.number
-  legs = legs_in(network, pieces)
+  legs = legs_in(network.legs, pieces)
   for at, leg in legs {
     invariant every other: Piece {
       @drivers.get(other) == if legs[..at].has(other) { number } else { before.drivers.get(other) }

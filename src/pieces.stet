@@ -102,8 +102,23 @@ fn split(legs: [Piece], pieces: [Piece], time: Int) -> (List<Piece>, List<Piece>
   (before, after)
 }
 
-// Cuts a piece wherever it can be cut, which gives the legs that it was made of.
-pub fn legs_of(legs: [Piece], piece: Piece) -> List<Piece> {
+// Cuts pieces wherever they can be cut, which gives the legs that they were made of.
+pub fn legs_in(legs: [Piece], pieces: [Piece]) -> List<Piece> {
+  claim every minute: TramMinute {
+    times_covered(result, minute) == times_covered(pieces, minute)
+  }
+
+  claim if all_follow(pieces, legs) and in_order(legs) {
+    all_follow(result, legs) and every part in result { legs.has(part) }
+  }
+
+  var parts = List<Piece>()
+  for piece in pieces { parts.append(legs_of(legs, piece)) }
+
+  parts
+}
+
+fn legs_of(legs: [Piece], piece: Piece) -> List<Piece> {
   claim every minute: TramMinute { times_covered(result, minute) == Int(piece.covers(minute)) }
   claim if piece.follows(legs) { all_follow(result, legs) }
   claim if piece.follows(legs) and in_order(legs) {

@@ -2,9 +2,10 @@
 import ./bounds { may_allow_a_duty }
 import ./cutting { Awkwardness, cut }
 import ./depot { Depot, Terms }
-import ./joining {
-  Draft, are_broken_up, break_up_illegal, drafts_follow, is_regrouping, join, times_drafted,
+import ./drafts {
+  Draft, are_broken_up, break_up_illegal, drafts_follow, is_regrouping, times_drafted,
 }
+import ./joining { join }
 import ./legal { changes_at_relief_stops, has_relief_ends, is_legal, keeps_rules }
 import ./network { Network, needs_driver }
 import ./pay { minutes_owed, minutes_worked, paid_minutes }

@@ -2,7 +2,7 @@
 // legal, and `improve` makes the duties cheaper. Both are simulated annealing: they accept some
 // swaps that cost a little, and more of them at a higher temperature.
 import random
-import ./joining {
+import ./drafts {
   Draft, are_broken_up, break_up_illegal, drafts_follow, gather_illegal, is_regrouping,
 }
 import ./legal { is_legal, keeps_rules, overrun }
