@@ -1,16 +1,19 @@
 // Planning a day's duties.
 import ./bounds { may_allow_a_duty }
+import ./cost { Outcome, outcome_of, total_cost }
 import ./cutting { Awkwardness, cut }
 import ./depot { Depot, Terms }
+import ./drafting { best_after_trials }
 import ./drafts {
   Draft, are_broken_up, break_up_illegal, drafts_follow, is_regrouping, times_drafted,
 }
+import ./improving { improve }
 import ./joining { join }
 import ./legal { changes_at_relief_stops, has_relief_ends, is_legal, keeps_rules }
 import ./network { Network, needs_driver }
 import ./pay { minutes_owed, minutes_worked, paid_minutes }
 import ./pieces { Piece, TramMinute, all_follow, times_covered }
-import ./swapping { Effort, Outcome, improve, mend_best, outcome_of, total_cost }
+import ./swapping { Effort }
 
 // Duties are in order of signing on, and uncovered work is by tram and then by time.
 pub data Roster { duties: List<Duty>, uncovered: List<Uncovered> }
@@ -78,7 +81,7 @@ pub fn plan(network: Network, effort: Effort = Effort {}) -> Roster {
   }
 
   first = begin_plan(network)
-  mended = mend_best(network, first.drafts, first.sketches, effort)
+  mended = best_after_trials(network, first.drafts, first.sketches, effort)
   var roster = first.roster
   roster.add(network, improve(network, mended, effort))
   roster.sort(network)
