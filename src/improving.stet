@@ -1,8 +1,7 @@
 // The last stage of planning: swapping pieces to make the roster cheaper.
-import ./cost { cost_of, outcome_of, total_cost }
-import ./drafts {
-  Draft, are_broken_up, break_up_illegal, drafts_follow, gather_illegal, is_regrouping,
-}
+import ./candidate { Candidate }
+import ./cost { cost_of }
+import ./drafts { are_broken_up, drafts_follow, gather_illegal, is_regrouping }
 import ./network { Network }
 import ./pieces { Piece }
 import ./swapping { Effort, Search, temperature_in }
@@ -12,32 +11,34 @@ import ./swapping { Effort, Search, temperature_in }
 const first_temperature = 60.0
 const last_temperature = 2.0
 
-// Returns the cheapest drafts that any round ended with, once the illegal ones are broken up.
-pub fn improve(network: Network, take drafts: List<Draft>, effort: Effort) -> List<Draft> {
-  claim is_regrouping(old drafts, result, network.legs)
-  claim outcome_of(network, result).is_no_worse_than(outcome_of(network, old drafts))
-  claim if effort.rounds == 0 { result == old drafts }
-  claim if drafts_follow(old drafts, network.legs) and are_broken_up(network, old drafts) {
-    are_broken_up(network, result)
+// Returns the cheapest candidate that any round ended with, or `first` if none was cheaper.
+pub fn improve(network: Network, first: Candidate, effort: Effort) -> Candidate {
+  claim is_regrouping(first.drafts, result.drafts, network.legs)
+  claim result.cost <= first.cost
+  claim if first.has_true_cost(network) { result.has_true_cost(network) }
+  claim if effort.rounds == 0 { result == first }
+  claim if drafts_follow(first.drafts, network.legs) and are_broken_up(network, first.drafts) {
+    are_broken_up(network, result.drafts)
   }
 
-  var search = Search(network, gather_illegal(network, drafts), effort.seed)
-  var best = drafts, best_cost = total_cost(network, best)
+  var search = Search(network, gather_illegal(network, first.drafts), effort.seed)
+  var best = first
   for round in 0..effort.rounds {
-    invariant is_regrouping(old drafts, search.drafts, network.legs)
-    invariant best_cost.measures(outcome_of(network, best))
+    invariant is_regrouping(first.drafts, search.drafts, network.legs)
 
     // The search may get worse, but `best` is only ever replaced by something better.
-    invariant outcome_of(network, best).is_no_worse_than(outcome_of(network, old drafts))
+    invariant best.cost <= first.cost
 
     temperature = temperature_in(round, effort, first_temperature, last_temperature)
     improving_round(network, edit search, temperature)
-    candidate = break_up_illegal(network, search.drafts)
-    cost = total_cost(network, candidate)
-    if cost < best_cost { (best, best_cost) = (candidate, cost) }
+    latest = Candidate(network, search.drafts)
 
     // Every draft gets its share of a round, and there may be thousands of uncovered legs.
-    if cost.uncovered > 0 { search.restart(network, gather_illegal(network, candidate)) }
+    if latest.cost.uncovered > 0 {
+      search.restart(network, gather_illegal(network, latest.drafts))
+    }
+
+    best.keep_cheaper(latest)
   }
 
   best

@@ -6,7 +6,8 @@ import ./samples { duty_text, hourly, network_of, usual_terms }
 // Starts from drafts that are given as positions in the network's legs.
 fn improved(trams: [Str], start: [List<Int>], terms: Terms = usual_terms) -> List<Text> {
   network = network_of(trams, terms)
-  drafts = improve(network, start.map(legs => legs.map(at => network.legs[at])), Effort {})
+  first = Candidate(network, start.map(legs => legs.map(at => network.legs[at])))
+  drafts = improve(network, first, Effort {}).drafts
   drafts.filter(draft => not draft.is_empty()).map(draft => duty_text(network, draft)).sorted()
 }
 
@@ -45,9 +46,9 @@ test "work that can be driven isn't left uncovered with work that can't" {
 
 test "the effort alone decides the result, and no rounds change nothing" {
   network = network_of([hourly(5, 24), hourly(6, 20)])
-  drafts = join(network, cut(network, network.legs, :length))
+  first = Candidate(network, join(network, cut(network, network.legs, :length)))
   effort = Effort { rounds: 5, seed: each(0..3) }
-  expect improve(network, drafts, effort) == improve(network, drafts, effort)
-  expect total_cost(network, improve(network, drafts, effort)) < total_cost(network, drafts)
-  expect improve(network, drafts, Effort { rounds: 0 }) == drafts
+  expect improve(network, first, effort) == improve(network, first, effort)
+  expect improve(network, first, effort).cost < first.cost
+  expect improve(network, first, Effort { rounds: 0 }) == first
 }

@@ -1,6 +1,6 @@
 // The third stage of planning: swapping pieces until illegal drafts are legal.
-import ./cost { total_cost }
-import ./drafts { Draft, are_broken_up, break_up_illegal, drafts_follow, is_regrouping }
+import ./candidate { Candidate }
+import ./drafts { Draft, are_broken_up, drafts_follow, is_regrouping }
 import ./legal { is_legal, overrun }
 import ./network { Network }
 import ./pieces { Piece }
@@ -14,23 +14,21 @@ const last_temperature = 150.0
 // Looks for duties that take several swaps to put together, which `improve` can't, since it sees no
 // gain until the last of them. It starts cold, to disturb little where a small change will do, and
 // only heats up while some work is still uncovered.
-pub fn mend(network: Network, sketch: [Draft], effort: Effort) -> List<Draft> {
-  claim is_regrouping(sketch, result, network.legs)
-  claim if drafts_follow(sketch, network.legs) { are_broken_up(network, result) }
+pub fn mend(network: Network, sketch: [Draft], effort: Effort) -> Candidate {
+  claim is_regrouping(sketch, result.drafts, network.legs) and result.has_true_cost(network)
+  claim if drafts_follow(sketch, network.legs) { are_broken_up(network, result.drafts) }
 
   // Tight terms can leave hundreds of illegal drafts for each tram, which mustn't take any longer.
   needy = min(illegal_positions(network, sketch).size, network.tram_names.size)
   var search = Search(network, sketch, effort.seed)
-  var best = break_up_illegal(network, sketch), best_cost = total_cost(network, best)
+  var best = Candidate(network, sketch)
   for round in 0..effort.rounds {
     invariant is_regrouping(sketch, search.drafts, network.legs)
 
-    if best_cost.uncovered == 0 { break }
+    if best.cost.uncovered == 0 { break }
     temperature = temperature_in(round, effort, first_temperature, last_temperature)
     mending_round(network, edit search, temperature, needy)
-    candidate = break_up_illegal(network, search.drafts)
-    cost = total_cost(network, candidate)
-    if cost < best_cost { (best, best_cost) = (candidate, cost) }
+    best.keep_cheaper(Candidate(network, search.drafts))
   }
 
   best

@@ -1,12 +1,11 @@
 // Planning a day's duties.
 import ./bounds { may_allow_a_duty }
-import ./cost { Outcome, outcome_of, total_cost }
+import ./candidate { Candidate }
+import ./cost { Outcome, outcome_of }
 import ./cutting { Awkwardness, cut }
 import ./depot { Depot, Terms }
 import ./drafting { best_after_trials }
-import ./drafts {
-  Draft, are_broken_up, break_up_illegal, drafts_follow, is_regrouping, times_drafted,
-}
+import ./drafts { Draft, are_broken_up, drafts_follow, is_regrouping, times_drafted }
 import ./improving { improve }
 import ./joining { join }
 import ./legal { changes_at_relief_stops, has_relief_ends, is_legal, keeps_rules }
@@ -81,9 +80,9 @@ pub fn plan(network: Network, effort: Effort = Effort {}) -> Roster {
   }
 
   first = begin_plan(network)
-  mended = best_after_trials(network, first.drafts, first.sketches, effort)
+  mended = best_after_trials(network, first.best, first.sketches, effort)
   var roster = first.roster
-  roster.add(network, improve(network, mended, effort))
+  roster.add(network, improve(network, mended, effort).drafts)
   roster.sort(network)
   roster
 }
@@ -94,22 +93,23 @@ type Start {
   // The rest of the work, cut and joined in each way. These drafts needn't be legal.
   sketches: List<List<Draft>>,
   // The better sketch, with its illegal drafts broken up.
-  drafts: List<Draft>,
+  best: Candidate,
 }
 
 spec fn Start.outcome(self, network: Network) -> Outcome {
-  @roster.outcome().plus(outcome_of(network, @drafts))
+  @roster.outcome().plus(outcome_of(network, @best.drafts))
 }
 
 fn begin_plan(network: Network) -> Start {
   claim every minute: TramMinute {
-    result.roster.times_listed(minute) + times_drafted(result.drafts, minute)
+    result.roster.times_listed(minute) + times_drafted(result.best.drafts, minute)
       == times_covered(network.legs, minute)
   }
 
-  claim result.roster.is_sound(network)
-  claim drafts_follow(result.drafts, network.legs) and are_broken_up(network, result.drafts)
-  claim every sketch in result.sketches { is_regrouping(result.drafts, sketch, network.legs) }
+  claim result.roster.is_sound(network) and result.best.has_true_cost(network)
+  claim drafts_follow(result.best.drafts, network.legs)
+    and are_broken_up(network, result.best.drafts)
+  claim every sketch in result.sketches { is_regrouping(result.best.drafts, sketch, network.legs) }
 
   may_have_duties = may_allow_a_duty(network)
   var roster = Roster { duties: [], uncovered: [] }, workable = List<Piece>()
@@ -131,9 +131,9 @@ fn begin_plan(network: Network) -> Start {
 
   var sketches = Awkwardness.all.map(measure => join(network, cut(network, workable, measure)))
   sketches.dedup()
-  broken = sketches.map(sketch => break_up_illegal(network, sketch))
-  drafts = broken.min_by(rival => total_cost(network, rival)) else panic("there's a way to cut")
-  Start { roster, sketches, drafts }
+  rivals = sketches.map(sketch => Candidate(network, sketch))
+  best = rivals.min_by(rival => rival.cost) else panic("there's a way to cut")
+  Start { roster, sketches, best }
 }
 
 // The first rule in full, from what the depot supplied to the roster.
