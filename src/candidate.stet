@@ -10,10 +10,16 @@ pub spec fn Candidate.has_true_cost(self, network: Network) -> Bool {
   @cost.measures(outcome_of(network, @drafts))
 }
 
+// Says whether it has the same work as these drafts, with no illegal one left whole.
+pub spec fn Candidate.is_made_from(self, network: Network, drafts: [Draft]) -> Bool {
+  is_regrouping(drafts, @drafts, network.legs)
+    and @has_true_cost(network)
+    and (are_broken_up(network, @drafts) or not drafts_follow(drafts, network.legs))
+}
+
 // Breaks up the drafts that aren't legal, and works out what they all cost.
 pub fn Candidate.new(network: Network, drafts: [Draft]) -> Candidate {
-  claim is_regrouping(drafts, result.drafts, network.legs) and result.has_true_cost(network)
-  claim if drafts_follow(drafts, network.legs) { are_broken_up(network, result.drafts) }
+  claim result.is_made_from(network, drafts)
 
   broken = break_up_illegal(network, drafts)
   Candidate { cost: total_cost(network, broken), drafts: broken }

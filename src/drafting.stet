@@ -1,37 +1,80 @@
-// Choosing between the ways to cut and join the work.
+// The stages of planning, in order: cutting, joining, mending and improving.
 import ./candidate { Candidate }
-import ./drafts { Draft, are_broken_up, drafts_follow, is_regrouping }
+import ./cost { outcome_of }
+import ./cutting { Awkwardness, cut }
+import ./drafts { Draft, are_broken_up, drafts_follow, times_drafted }
 import ./improving { improve }
+import ./joining { join }
 import ./mending { mend }
 import ./network { Network }
+import ./pieces { Piece, TramMinute, all_follow, times_covered }
 import ./swapping { Effort }
 
-// Mends each sketch, which has the same work as `first`, and improves it for a short trial. Returns
-// the cheapest of them all.
-pub fn best_after_trials(
-  network: Network,
-  first: Candidate,
-  sketches: [List<Draft>],
-  effort: Effort,
-) -> Candidate {
-  proved require every sketch in sketches { is_regrouping(first.drafts, sketch, network.legs) }
-
-  claim is_regrouping(first.drafts, result.drafts, network.legs)
-  claim result.cost <= first.cost
-  claim if first.has_true_cost(network) { result.has_true_cost(network) }
-  claim if effort.rounds == 0 { result == first }
-  claim if drafts_follow(first.drafts, network.legs) and are_broken_up(network, first.drafts) {
-    are_broken_up(network, result.drafts)
+// Shares the legs out into legal duties, and single legs that no duty was found for.
+pub fn draft_duties(network: Network, legs: [Piece], effort: Effort) -> List<Draft> {
+  claim every minute: TramMinute { times_drafted(result, minute) == times_covered(legs, minute) }
+  claim if all_follow(legs, network.legs) {
+    drafts_follow(result, network.legs) and are_broken_up(network, result)
   }
 
-  if effort.rounds == 0 { return first }
+  // What's there before any swapping doesn't depend on the effort, and the result is no worse.
+  claim sketches_of(network, legs) returns _
+  claim if sketches_of(network, legs) returns ways {
+    cheapest_of(network, ways) returns _
+      and if cheapest_of(network, ways) returns first {
+        outcome_of(network, result).is_no_worse_than(outcome_of(network, first.drafts))
+          and (effort.rounds > 0 or result == first.drafts)
+      }
+  }
 
-  // The sketch with fewer duties at first may be the one that can't be improved, so rivals are
-  // judged after a short trial.
+  sketches = sketches_of(network, legs)
+  unswapped = cheapest_of(network, sketches)
+  if effort.rounds == 0 { return unswapped.drafts }
+
+  promising = best_after_trials(network, unswapped, sketches, effort)
+  improve(network, promising, effort).drafts
+}
+
+// The drafts that come of cutting the work in one way and joining it. They needn't be legal.
+type Sketch = List<Draft>
+
+fn sketches_of(network: Network, legs: [Piece]) -> List<Sketch> {
+  claim every sketch in result {
+    every minute: TramMinute { times_drafted(sketch, minute) == times_covered(legs, minute) }
+  }
+
+  claim if all_follow(legs, network.legs) {
+    every sketch in result { drafts_follow(sketch, network.legs) }
+  }
+
+  var sketches = Awkwardness.all.map(measure => join(network, cut(network, legs, measure)))
+  sketches.dedup()
+  sketches
+}
+
+fn cheapest_of(network: Network, sketches: [Sketch]) -> Candidate {
+  claim any sketch in sketches { result.is_made_from(network, sketch) }
+
+  rivals = sketches.map(sketch => Candidate(network, sketch))
+  rivals.min_by(rival => rival.cost) else panic("there's a way to cut")
+}
+
+// The sketch with fewer duties at first may be the one that can't be improved. So each is mended,
+// and rivals are judged after a short trial of improving them.
+fn best_after_trials(
+  network: Network,
+  unswapped: Candidate,
+  sketches: [Sketch],
+  effort: Effort,
+) -> Candidate {
+  claim result.cost <= unswapped.cost
+  claim result == unswapped or any sketch in sketches { result.is_made_from(network, sketch) }
+
   trial = Effort { ..effort, rounds: if sketches.size > 1 { effort.rounds / 10 } else { 0 } }
-  var best = first
+  var best = unswapped
   for sketch in sketches {
-    best.keep_cheaper(improve(network, mend(network, sketch, effort), trial))
+    mended = mend(network, sketch, effort)
+    best.keep_cheaper(improve(network, mended, trial))
   }
 
   best

@@ -1,6 +1,6 @@
 // The third stage of planning: swapping pieces until illegal drafts are legal.
 import ./candidate { Candidate }
-import ./drafts { Draft, are_broken_up, drafts_follow, is_regrouping }
+import ./drafts { Draft, is_regrouping }
 import ./legal { is_legal, overrun }
 import ./network { Network }
 import ./pieces { Piece }
@@ -15,8 +15,7 @@ const last_temperature = 150.0
 // gain until the last of them. It starts cold, to disturb little where a small change will do, and
 // only heats up while some work is still uncovered.
 pub fn mend(network: Network, sketch: [Draft], effort: Effort) -> Candidate {
-  claim is_regrouping(sketch, result.drafts, network.legs) and result.has_true_cost(network)
-  claim if drafts_follow(sketch, network.legs) { are_broken_up(network, result.drafts) }
+  claim result.is_made_from(network, sketch)
 
   // Tight terms can leave hundreds of illegal drafts for each tram, which mustn't take any longer.
   needy = min(illegal_positions(network, sketch).size, network.tram_names.size)

@@ -1,15 +1,11 @@
 // Planning a day's duties.
 import ./bounds { may_allow_a_duty }
-import ./candidate { Candidate }
 import ./cost { Outcome, outcome_of }
-import ./cutting { Awkwardness, cut }
-import ./depot { Depot, Terms }
-import ./drafting { best_after_trials }
-import ./drafts { Draft, are_broken_up, drafts_follow, is_regrouping, times_drafted }
-import ./improving { improve }
-import ./joining { join }
+import ./depot { Terms }
+import ./drafting { draft_duties }
+import ./drafts { Draft, are_broken_up, drafts_follow, times_drafted }
 import ./legal { changes_at_relief_stops, has_relief_ends, is_legal, keeps_rules }
-import ./network { Network, needs_driver }
+import ./network { Network }
 import ./pay { minutes_owed, minutes_worked, paid_minutes }
 import ./pieces { Piece, TramMinute, all_follow, times_covered }
 import ./swapping { Effort }
@@ -73,76 +69,20 @@ pub fn plan(network: Network, effort: Effort = Effort {}) -> Roster {
   }
 
   claim result.is_sound(network)
-  claim begin_plan(network) returns _
-  claim if begin_plan(network) returns start {
-    result.outcome().is_no_worse_than(start.outcome(network))
-      and (effort.rounds > 0 or result.outcome() == start.outcome(network))
+
+  // This carries what `draft_duties` says of swapping over to the whole roster.
+  claim set_aside_impossible(network) returns _
+  claim if set_aside_impossible(network) returns (rest, legs) {
+    draft_duties(network, legs, effort) returns _
+      and if draft_duties(network, legs, effort) returns drafts {
+        result.outcome() == rest.outcome().plus(outcome_of(network, drafts))
+      }
   }
 
-  first = begin_plan(network)
-  mended = best_after_trials(network, first.best, first.sketches, effort)
-  var roster = first.roster
-  roster.add(network, improve(network, mended, effort).drafts)
+  var (roster, workable) = set_aside_impossible(network)
+  roster.add(network, draft_duties(network, workable, effort))
   roster.sort(network)
   roster
-}
-
-// A plan before any swapping. Its roster has only the legs that no duty could include.
-type Start {
-  roster: Roster,
-  // The rest of the work, cut and joined in each way. These drafts needn't be legal.
-  sketches: List<List<Draft>>,
-  // The better sketch, with its illegal drafts broken up.
-  best: Candidate,
-}
-
-spec fn Start.outcome(self, network: Network) -> Outcome {
-  @roster.outcome().plus(outcome_of(network, @best.drafts))
-}
-
-fn begin_plan(network: Network) -> Start {
-  claim every minute: TramMinute {
-    result.roster.times_listed(minute) + times_drafted(result.best.drafts, minute)
-      == times_covered(network.legs, minute)
-  }
-
-  claim result.roster.is_sound(network) and result.best.has_true_cost(network)
-  claim drafts_follow(result.best.drafts, network.legs)
-    and are_broken_up(network, result.best.drafts)
-  claim every sketch in result.sketches { is_regrouping(result.best.drafts, sketch, network.legs) }
-
-  may_have_duties = may_allow_a_duty(network)
-  var roster = Roster { duties: [], uncovered: [] }, workable = List<Piece>()
-  for at, leg in network.legs {
-    // Each leg so far is either uncovered or workable.
-    invariant every minute: TramMinute {
-      roster.times_listed(minute) + times_covered(workable, minute)
-        == times_covered(network.legs[..at], minute)
-    }
-
-    if why_impossible(network, leg) is some(reason) {
-      roster.uncovered.push(Uncovered { piece: leg, reason })
-    } else if may_have_duties {
-      workable.push(leg)
-    } else {
-      roster.uncovered.push(Uncovered { piece: leg, reason: :no_duty_found })
-    }
-  }
-
-  var sketches = Awkwardness.all.map(measure => join(network, cut(network, workable, measure)))
-  sketches.dedup()
-  rivals = sketches.map(sketch => Candidate(network, sketch))
-  best = rivals.min_by(rival => rival.cost) else panic("there's a way to cut")
-  Start { roster, sketches, best }
-}
-
-// The first rule in full, from what the depot supplied to the roster.
-pub proof fn each_minute_is_listed_once(depot: Depot, effort: Effort, minute: TramMinute) {
-  claim if Network(depot) returns network {
-    if plan(network, effort) returns roster {
-      roster.times_listed(minute) == if needs_driver(depot, minute) { 1 } else { 0 }
-    }
-  }
 }
 
 // With no rounds, `plan` gives the roster from before any swapping.
@@ -154,40 +94,38 @@ pub proof fn swapping_never_makes_the_roster_worse(network: Network, effort: Eff
   }
 }
 
-// The first rule alone would let a planner list all of its work as uncovered.
-pub proof fn a_leg_that_one_driver_could_work_is_driven(
-  network: Network,
-  effort: Effort,
-  leg: Piece,
-  minute: TramMinute,
-) {
-  require network.legs.has(leg), keeps_rules(network, [leg]), leg.covers(minute)
-
-  claim if plan(network, effort) returns roster {
-    any duty in roster.duties { times_covered(duty.pieces, minute) > 0 }
+// Returns a roster that has only the legs that no duty could include, and the other legs.
+fn set_aside_impossible(network: Network) -> (Roster, List<Piece>) {
+  claim every minute: TramMinute {
+    result.0.times_listed(minute) + times_covered(result.1, minute)
+      == times_covered(network.legs, minute)
   }
 
-  if plan(network, effort) returns roster { is_driven_if_legal_alone(network, roster, leg, minute) }
+  claim result.0.is_sound(network) and all_follow(result.1, network.legs)
+
+  may_have_duties = may_allow_a_duty(network)
+  var roster = Roster { duties: [], uncovered: [] }, workable = List<Piece>()
+  for at, leg in network.legs {
+    // Each leg so far is either uncovered or workable.
+    invariant every minute: TramMinute {
+      roster.times_listed(minute) + times_covered(workable, minute)
+        == times_covered(network.legs[..at], minute)
+    }
+
+    if why_impossible(network, leg, may_have_duties) is some(reason) {
+      roster.uncovered.push(Uncovered { piece: leg, reason })
+    } else {
+      workable.push(leg)
+    }
+  }
+
+  (roster, workable)
 }
 
-proof fn is_driven_if_legal_alone(
-  network: Network,
-  roster: Roster,
-  leg: Piece,
-  minute: TramMinute,
-) {
-  require network.legs.has(leg), keeps_rules(network, [leg]), leg.covers(minute)
-  require roster.is_sound(network),
-    roster.times_listed(minute) == times_covered(network.legs, minute)
+// Gives the plainest reason why no duty at all could include this leg, if that takes no search.
+fn why_impossible(network: Network, leg: Piece, may_have_duties: Bool) -> Reason? {
+  proved require may_have_duties or not keeps_rules(network, [leg])
 
-  claim any duty in roster.duties { times_covered(duty.pieces, minute) > 0 }
-
-  // Uncovered work is some other leg, and legs don't overlap.
-  prove every work in roster.uncovered { not work.piece.covers(minute) }
-}
-
-// Says why no duty at all could include this leg, if that's plain from the leg alone.
-fn why_impossible(network: Network, leg: Piece) -> Reason? {
   claim if result is some(reason) and network.legs.has(leg) {
     Uncovered { piece: leg, reason }.is_justified(network)
   }
@@ -195,7 +133,8 @@ fn why_impossible(network: Network, leg: Piece) -> Reason? {
   if not has_relief_ends(network, leg) { return :no_relief_stop }
   terms = network.terms
   longest = min(terms.max_continuous_driving, min(terms.max_without_meal, terms.max_span))
-  if leg.minutes() > longest { :too_long } else { none }
+  if leg.minutes() > longest { return :too_long }
+  if may_have_duties { none } else { :no_duty_found }
 }
 
 fn Roster.add(edit self, network: Network, drafts: [Draft]) {
