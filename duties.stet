@@ -6,6 +6,8 @@ import ./src/cards
 import ./src/clock
 import ./src/depot as input
 import ./src/given
+import ./src/given_checks
+import ./src/given_json
 import ./src/keep_promises { accounts_for_each_card }
 import ./src/keeping
 import ./src/network
@@ -42,12 +44,12 @@ pub type Activity = cards.Activity
 pub type UncoveredWork = cards.UncoveredWork
 pub type Reason = roster.Reason
 pub type DroppedDuty = cards.DroppedDuty
-pub type DropReason = given.DropReason
+pub type DropReason = cards.DropReason
 
 // Why its day, or the cards that it gives back, may be refused.
 pub type WalkProblem = stops.WalkProblem
 pub type TramProblem = network.TramProblem
-pub type GivenProblem = given.GivenProblem
+pub type GivenProblem = given_checks.GivenProblem
 
 pub const default_rounds = swapping.default_rounds
 
@@ -68,7 +70,7 @@ pub fn plan(depot: Depot, effort: Effort = Effort {}) -> Report fails WalkProble
 // Keeps the given cards that still work, says why any others don't, and plans the rest of the day.
 pub fn plan_around(depot: Depot, keep: [GivenCard], effort: Effort = Effort {}) -> Report
     fails WalkProblem | TramProblem | GivenProblem {
-  spec is_sound = depot.is_sound() and given.are_sound(keep)
+  spec is_sound = depot.is_sound() and given_checks.are_sound(keep)
 
   claim is_sound or fails
 
@@ -85,7 +87,9 @@ pub fn plan_around(depot: Depot, keep: [GivenCard], effort: Effort = Effort {}) 
 }
 
 // Reads the cards in a report's JSON, or in the same form written by hand.
-pub fn read_cards(source: [u8]) -> List<GivenCard> fails json.Error { given.read_cards(source) }
+pub fn read_cards(source: [u8]) -> List<GivenCard> fails json.Error {
+  given_json.read_cards(source)
+}
 
 // Writes a report as the command prints it.
 pub fn report_text(report: Report) -> Text { printing.report_text(report) }

@@ -2,7 +2,7 @@
 import json { Json }
 import ./clock { Time }
 import ./depot { Terms }
-import ./given { Drive, DropReason, GivenCard, GivenStep }
+import ./given { Drive, GivenCard, GivenStep }
 import ./judging { as_drive, drives_of }
 import ./legal {
   Break, break_between, break_stop, has_meal_after, has_meal_between, keeps_rules, sign_on_time,
@@ -63,6 +63,15 @@ pub data DroppedDuty {
   other_duty: Int? = none,
 }
 
+// A card is dropped for the first of these that applies anywhere in it.
+pub type DropReason =
+  | not_in_timetable
+  | no_time_to_walk
+  | too_much_driving
+  | late_meal
+  | over_span
+  | already_driven
+
 pub Report is Json
 
 pub DroppedDuty is Json {
@@ -94,6 +103,7 @@ pub fn Report.uncovered_minutes(self) -> Int {
   @uncovered.sum(work => work.end.minutes - work.start.minutes)
 }
 
+// Makes the card that a depot would give back, if it changed nothing on this one.
 pub fn Card.as_given(self) -> GivenCard {
   GivenCard {
     number: @number,

@@ -1,6 +1,7 @@
 // Judging a card that's given back, against today's trams, walks and terms.
+import ./cards { DropReason }
 import ./clock { Time }
-import ./given { Drive, DropReason }
+import ./given { Drive }
 import ./keep_promises {
   at_work_since, drives_too_long, driving_since_meal, eats_too_late, first_broken_rule,
   fits_timetable, free_after, free_until, has_meal_before, has_rival_stop, rest_before,

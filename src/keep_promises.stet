@@ -1,8 +1,8 @@
 // What a report promises about the cards that were given back, for claims. Like promises.stet, it
 // uses only the cards and what the depot supplied.
-import ./cards { Card, DroppedDuty, Report, Step }
+import ./cards { Card, DropReason, DroppedDuty, Report, Step }
 import ./depot { Depot, Tram }
-import ./given { Drive, DropReason, GivenCard, GivenStep }
+import ./given { Drive, GivenCard, GivenStep }
 import ./network { needs_driver }
 import ./pieces { TramMinute }
 import ./promises { drives_on, is_true_card, times_driven }

@@ -1,6 +1,7 @@
 // Keeping the duties that drivers already have, and planning the rest of the day around them.
 import ./cards { Card, DroppedDuty, Report, UncoveredWork, card_of, report_of, show_driving_of }
-import ./given { GivenCard, GivenProblem, are_sound, checked_in_order }
+import ./given { GivenCard }
+import ./given_checks { GivenProblem, are_sound, checked_in_order }
 import ./judging { broken_rule, drives_of, piece_of }
 import ./keep_promises {
   accounts_for_each_card, are_true_drops, comes_back_as, fits_timetable, has_changed,

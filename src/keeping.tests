@@ -2,7 +2,8 @@ import json
 import random
 import ./depot { Depot }
 import ./generated { some_depot, some_mess_room }
-import ./given { GivenStep, read_cards }
+import ./given { GivenStep }
+import ./given_json { read_cards }
 import ./printing { report_text }
 import ./samples { drives_alone, given_card, hourly, network_eating_at, network_of, written_drive }
 

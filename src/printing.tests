@@ -1,9 +1,8 @@
 // The proofs stop at the report, so these tests read its text and its JSON back.
 import json
-import ./cards { Activity, report_of }
+import ./cards { Activity, DropReason, report_of }
 import ./clock { Time }
 import ./generated { some_depot }
-import ./given { DropReason }
 import ./network { Network }
 import ./roster { Reason, plan }
 import ./samples { written_drive }

@@ -2,11 +2,11 @@
 // That one works from the depot's own calls, and uses none of the planner's rules.
 import random
 import ./audit { audit_report, is_relief, needs_driver, walking_minutes }
-import ./cards { DroppedDuty }
+import ./cards { DropReason, DroppedDuty }
 import ./clock { Time }
 import ./depot { Depot, Tram }
 import ./generated { some_depot }
-import ./given { Drive, DropReason, GivenCard }
+import ./given { Drive, GivenCard }
 import ./keeping { plan_around }
 import ./network { Network }
 import ./samples { drives_alone }

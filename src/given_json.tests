@@ -13,7 +13,7 @@ fn read_refusal(before: Str, after: Str) -> Text {
   "accepted"
 }
 
-test "only a card's number and its steps count" {
+test "only a card's number and its steps are read" {
   seven = given_card(7, ["T1: 06:00 D, 08:00 A"])
   steps = [
     GivenStep { activity: :sign_on, start: Time { minutes: -5 }, end: Time { minutes: -540 } },
@@ -47,26 +47,4 @@ test "a wrong form is refused with its place" {
 test "an unknown field is refused, even in a part that's ignored" {
   field = each("cards", "kept", "from", "start", "dropped", "reason", "tram")
   expect read_refusal("\"{field}\":", "\"colour\": 1, \"{field}\":").contains(" isn't allowed here")
-}
-
-fn check_refusal(cards: [GivenCard]) -> Text {
-  _ = checked_in_order(cards) catch e { return "{e}" }
-  "accepted"
-}
-
-test "cards are put in order of number" {
-  cards = [5, 1, 3].map(number => given_card(number, ["T1: 06:00 D, 06:01 A"]))
-  expect checked_in_order(cards) == [cards[1], cards[2], cards[0]]
-}
-
-test "cards that make no sense are refused" {
-  drives = ["T1: 06:00 D, 08:00 A"]
-  expect check_refusal([given_card(0, drives)]) == "a card is numbered 0, but numbers start at 1"
-  expect check_refusal([7, 2, 7].map(number => given_card(number, drives)))
-    == "two cards are numbered 7"
-  expect check_refusal([given_card(7, [])]) == "card 7 has no drive"
-
-  end = each("08:00", "07:59")
-  expect check_refusal([given_card(7, [drives[0], "T1: 08:00 A, {end} A"])])
-    == "card 7 has a drive from 08:00 to {end}, which doesn't end after it starts"
 }
