@@ -39,6 +39,7 @@ pub fn draft_duties(network: Network, legs: [Piece], effort: Effort) -> List<Dra
 type Sketch = List<Draft>
 
 fn sketches_of(network: Network, legs: [Piece]) -> List<Sketch> {
+  claim result.size > 0
   claim every sketch in result {
     every minute: TramMinute { times_drafted(sketch, minute) == times_covered(legs, minute) }
   }
@@ -53,6 +54,8 @@ fn sketches_of(network: Network, legs: [Piece]) -> List<Sketch> {
 }
 
 fn cheapest_of(network: Network, sketches: [Sketch]) -> Candidate {
+  require sketches.size > 0
+
   claim any sketch in sketches { result.is_made_from(network, sketch) }
 
   rivals = sketches.map(sketch => Candidate(network, sketch))
