@@ -26,8 +26,6 @@ None.
   tram would be too slow.
 - The walk to the mess room counts toward the spell before the meal, and the walk from it toward the
   spell after.
-- Drivers can't change partway through a stand at a relief stop, so one that's over the driving
-  limit is uncovered.
 - If a tram calls at two relief stops in one minute, drivers change at the first, or at the last if
   the tram ends its run in that minute. That holds even if the other is nearer the depot.
 - A move that takes no minute needs no driver, so it's on no card and isn't listed as uncovered. A
