@@ -52,12 +52,8 @@ fn improving_round(network: Network, edit search: Search, temperature: F64) {
 
   count = search.drafts.size
   for attempt in 0..tries_per_round * count {
-    search.try_swap(
-      network,
-      attempt % count,
-      temperature,
-      draft => improving_energy(network, draft),
-    )
+    one = attempt % count
+    search.try_swap(network, one, temperature, draft => improving_energy(network, draft))
   }
 }
 
